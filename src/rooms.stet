@@ -1,0 +1,59 @@
+// The hotel's rooms, and the type of each.
+import unicode
+import ./jobs { RoomType }
+
+// What identifies a room and orders it: its name, cut around the first number in it. So 12a and
+// 012A are one room, which comes after 9 and 12. A name with no number is all prefix.
+pub data RoomKey { prefix: Text, has_number: Bool = false, number: Int = 0, suffix: Text = "" }
+
+RoomKey is Ordered
+
+pub fn RoomKey.new(name: Str) -> RoomKey {
+  folded = unicode.name_key(name)
+  (prefix, rest) = unicode.split_prefix_where(folded, c => c is not '0'..='9')
+  (digits, suffix) = unicode.split_prefix_where(rest, c => c is '0'..='9')
+  number = digits.to_int() else return RoomKey { prefix: folded }
+  RoomKey { prefix, has_number: true, number, suffix }
+}
+
+pub data Room { name: Text, key: RoomKey, room_type: RoomType }
+
+// Rooms whose names differ only in their number, such as A1 to A20. It may be a single room.
+pub type Range { first: RoomKey, last: RoomKey }
+
+// Returns none unless counting up from the first name leads to the last.
+pub fn Range.between(first_name: Str, last_name: Str) -> Range? {
+  first = RoomKey(first_name)
+  last = RoomKey(last_name)
+  is_one_series = RoomKey { ..first, number: last.number } == last
+  if is_one_series and first <= last { Range { first, last } } else { none }
+}
+
+fn Range.has(self, key: RoomKey) -> Bool {
+  key.suffix == @first.suffix and @first <= key and key <= @last
+}
+
+fn Range.overlaps(self, other: Range) -> Bool { @has(other.first) or other.has(@first) }
+
+pub data Declaration { rooms: Range, room_type: RoomType, line: Int }
+
+// Ranges are kept as they're written, so a huge one costs no more than a small one.
+pub type Directory { declarations: List<Declaration> = [] }
+
+pub fn Directory.new() -> Directory { Directory {} }
+
+pub data AlreadyDeclared { line: Int }
+
+pub fn Directory.add(edit self, take declaration: Declaration) {
+  if @declarations.first_where(known => known.rooms.overlaps(declaration.rooms)) is some(earlier) {
+    fail AlreadyDeclared { line: earlier.line }
+  }
+
+  @declarations.push(declaration)
+}
+
+pub fn Directory.find(self, name: Str) -> Room? {
+  key = RoomKey(name)
+  declaration = try @declarations.first_where(known => known.rooms.has(key))
+  Room { name, key, room_type: declaration.room_type }
+}

@@ -1,0 +1,37 @@
+fn declare(edit directory: Directory, first: Str, last: Str, room_type: RoomType, line: Int = 1) {
+  rooms = Range.between(first, last) else panic("the test gives a range")
+  directory.add(Declaration { rooms, room_type, line })
+}
+
+test "rooms are ordered by their numbers, and not by their digits" {
+  names = ["9", "12", "12A", "12b", "101", "A2", "A10", "Garden"]
+  expect names.reversed().sorted_by(name => RoomKey(name)) == names[..]
+}
+
+expect RoomKey("012A") == RoomKey("12a")
+expect RoomKey("99999999999999999998") != RoomKey("99999999999999999999")
+
+test "a range counts up through one series of names" {
+  expect Range.between("A1", "a20") is not none
+  expect Range.between("Garden", "Garden") is not none
+  (first, last) = each(("110", "101"), ("A1", "B9"), ("1A", "9B"), ("A", "A9"), ("Garden", "Loft"))
+  expect Range.between(first, last) is none
+}
+
+test "a room is found in the range that holds it" {
+  var directory = Directory()
+  declare(edit directory, "101", "110", 0)
+  declare(edit directory, "105A", "105A", 1)
+  declare(edit directory, "Garden", "Garden", 2)
+  for name in ["101", "105", "110"] { expect directory.find(name)?.room_type == 0 }
+  expect directory.find("105a")?.room_type == 1
+  expect directory.find("GARDEN")?.room_type == 2
+  for name in ["100", "111", "106A", "A105", "Garden1", ""] { expect directory.find(name) is none }
+}
+
+test "a room can't be declared twice" {
+  var directory = Directory()
+  declare(edit directory, "101", "110", 0, line: 7)
+  (first, last) = each(("90", "101"), ("110", "120"), ("105", "105"), ("1", "999"))
+  expect declare(edit directory, first, last, 1) fails AlreadyDeclared { line: 7 }
+}
