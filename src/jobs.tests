@@ -1,5 +1,4 @@
-const standard: RoomType = 0
-const suite: RoomType = 1
+import ./helpers { standard, suite }
 
 fn repeat(nights: Interval, take scope: Scope = :everywhere) -> Rule {
   Rule { timing: :repeating(Repeat { nights }), scope }

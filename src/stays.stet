@@ -1,0 +1,63 @@
+// A guest's stay: its dates, the rooms that it moves through and the jobs that the guest declined.
+import time
+import ./rooms { Room }
+
+pub type Day = time.DayNumber
+
+// The part of a stay that's spent in one room. It may have no nights, if the guest leaves the room
+// on the day that they got it. `line` is where the stay file puts the guest there.
+pub data Leg { room: Room, first_day: Day, last_day: Day, line: Int } where first_day <= last_day
+
+// `job` is a position in the list of jobs.
+pub data Decline { job: Size, day: Day }
+
+pub type Stay {
+  pub readonly guest: Text,
+  pub readonly legs: List<Leg>,
+  pub readonly declines: Set<Decline> = Set(),
+} where legs.size > 0
+  // The guest is never between rooms, or in two for one night.
+  claim every at in 1..@legs.size { @legs[at - 1].last_day == @legs[at].first_day }
+
+pub fn Stay.new(guest: Str, take leg: Leg) -> Stay { Stay { guest, legs: [leg] } }
+
+pub fn Stay.arrival(self) -> Day { @legs[0].first_day }
+
+pub fn Stay.departure(self) -> Day { @legs[@legs.size - 1].last_day }
+
+pub fn Stay.nights(self) -> Int { @departure() - @arrival() }
+
+// Returns the position of the leg that the day ends in, which is the new room on the day of a move.
+// On the day of checkout it's the last leg.
+pub fn Stay.leg_on(self, day: Day) -> Size {
+  require @arrival() <= day <= @departure()
+  claim result < @legs.size and @legs[result].first_day <= day
+  claim day < @legs[result].last_day or result == @legs.size - 1
+
+  @legs.partition_point(leg => leg.first_day <= day) - 1
+}
+
+pub type Refusal = outside_stay | before_last_move | same_room
+
+pub fn Stay.move(edit self, day: Day, take room: Room, line: Int) {
+  // A move changes neither the stay's night count nor what was declined.
+  claim @arrival() == old @arrival() and @departure() == old @departure()
+  claim identical(@declines, old @declines)
+  claim if succeeds {
+    @legs.last() is some(leg) and leg.room == old room and leg.first_day == day
+  }
+
+  last = @legs.size - 1
+  departure = @departure()
+  if day < @arrival() or day > departure { fail Refusal.outside_stay }
+  if day < @legs[last].first_day { fail Refusal.before_last_move }
+  if room.key == @legs[last].room.key { fail Refusal.same_room }
+
+  @legs[last].last_day = day
+  @legs.push(Leg { room, first_day: day, last_day: departure, line })
+}
+
+pub fn Stay.decline(edit self, job: Size, day: Day) {
+  if day < @arrival() or day > @departure() { fail Refusal.outside_stay }
+  _ = @declines.add(Decline { job, day })
+}
