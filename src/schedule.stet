@@ -1,0 +1,110 @@
+// When a repeating job is due in a stay. A stay's days are numbered by the nights that have passed,
+// so the day of arrival is 0.
+import ./jobs { Interval }
+
+// All that the schedule knows about one job on one day. It doesn't know the room or the date, so
+// neither a move nor an earlier guest can disturb the count. `interval` is none if no rule asks for
+// the job in that day's room.
+pub data Conditions { interval: Interval?, is_declined: Bool = false }
+
+// `:done` means that the job is due and wasn't declined, so it's taken to be done that day.
+pub type Status = not_due | done | declined
+
+// The nights from arrival, or from when the job was last done, to the day after these days.
+pub spec fn nights_waited(days: [Status]) -> Int {
+  claim result == days.size or (0 < result < days.size and days[days.size - result] is :done)
+
+  last = days.last() else return 0
+  if last is :done { 1 } else { nights_waited(days[..days.size - 1]) + 1 }
+}
+
+// Whether the job was declined the last time that it was due.
+pub spec fn is_owed(days: [Status]) -> Bool {
+  last = days.last() else return false
+  last is :declined or (last is :not_due and is_owed(days[..days.size - 1]))
+}
+
+pub spec fn status_after(earlier: [Status], today: Conditions) -> Status {
+  interval = today.interval else return :not_due
+  if not is_owed(earlier) and nights_waited(earlier) < interval { return :not_due }
+  if today.is_declined { :declined } else { :done }
+}
+
+pub spec fn is_schedule(statuses: [Status], days: [Conditions]) -> Bool {
+  statuses.size == days.size and every night in 0..days.size {
+    statuses[night] == status_after(statuses[..night], days[night])
+  }
+}
+
+// Returns the job's status on each of a stay's days.
+pub fn statuses(days: [Conditions]) -> List<Status> {
+  claim is_schedule(result, days)
+
+  var found = List<Status>(), waited = 0, was_put_off = false
+  for night, today in days {
+    invariant is_schedule(found, days[..night])
+    invariant waited == nights_waited(found) and was_put_off == is_owed(found)
+
+    is_due = today.interval is some(interval) and (was_put_off or waited >= interval)
+    found.push(if not is_due { :not_due } else if today.is_declined { :declined } else { :done })
+    if is_due { was_put_off = today.is_declined }
+    waited = if is_due and not today.is_declined { 1 } else { waited + 1 }
+  }
+
+  found
+}
+
+// The rest of this file says what that means for a guest.
+
+pub proof fn a_declined_job_is_due_the_next_day(found: [Status], days: [Conditions], night: Int) {
+  require is_schedule(found, days), 0 < night < days.size
+  require found[night - 1] is :declined, days[night].interval is not none
+  claim found[night] is not :not_due
+}
+
+// If a job isn't due, then the guest arrived or had it done more recently than the rule asks.
+pub proof fn nobody_waits_too_long(
+  found: [Status],
+  days: [Conditions],
+  night: Int,
+  interval: Interval,
+) {
+  require is_schedule(found, days), interval <= night < days.size
+  require days[night].interval == interval, found[night] is :not_due
+  claim any earlier in night - interval + 1..night { found[earlier] is :done }
+}
+
+// From arrival, or from a day when the job was done, it's due at exactly each multiple of the
+// interval, for as long as the interval is the same and the guest doesn't decline.
+pub proof fn repeats_count_from_when_it_was_done(
+  found: [Status],
+  days: [Conditions],
+  start: Int,
+  night: Int,
+  interval: Interval,
+) {
+  require is_schedule(found, days), 0 <= start < night < days.size
+  require start == 0 or found[start] is :done
+  require every at in start + 1..=night { days[at].interval == interval }
+  require every at in start + 1..night { found[at] is not :declined }
+  claim (found[night] is not :not_due) == ((night - start) % interval == 0)
+
+  count_wraps(found, days, start, night, interval)
+}
+
+proof fn count_wraps(
+  found: [Status],
+  days: [Conditions],
+  start: Int,
+  night: Int,
+  interval: Interval,
+) {
+  require is_schedule(found, days), 0 <= start < night < days.size
+  require start == 0 or found[start] is :done
+  require every at in start + 1..night { days[at].interval == interval }
+  require every at in start + 1..night { found[at] is not :declined }
+  claim not is_owed(found[..night])
+  claim nights_waited(found[..night]) == (night - start - 1) % interval + 1
+
+  if night > start + 1 { count_wraps(found, days, start, night - 1, interval) }
+}
