@@ -11,8 +11,8 @@ pub data Repeat { nights: Interval, skips_checkout: Bool = false }
 pub type Timing = repeating(Repeat) | at_checkout
 pub data Rule { timing: Timing, scope: Scope = :everywhere }
 
-// A job, with every rule that calls for it.
-pub data Job { name: Text, rules: List<Rule> }
+// A job, with every rule that calls for it. `id` is its position in the list of jobs.
+pub data Job { id: Size, name: Text, rules: List<Rule> }
 
 fn Scope.covers(self, room_type: RoomType) -> Bool {
   match self {

@@ -108,3 +108,11 @@ proof fn count_wraps(
 
   if night > start + 1 { count_wraps(found, days, start, night - 1, interval) }
 }
+
+pub proof fn there_is_one_schedule(a: [Status], b: [Status], days: [Conditions]) {
+  require is_schedule(a, days), is_schedule(b, days)
+  claim a == b
+
+  last = days.size - 1
+  if last >= 0 { there_is_one_schedule(a[..last], b[..last], days[..last]) }
+}

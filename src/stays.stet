@@ -8,7 +8,7 @@ pub type Day = time.DayNumber
 // on the day that they got it. `line` is where the stay file puts the guest there.
 pub data Leg { room: Room, first_day: Day, last_day: Day, line: Int } where first_day <= last_day
 
-// `job` is a position in the list of jobs.
+// `job` is a Job's id.
 pub data Decline { job: Size, day: Day }
 
 pub type Stay {

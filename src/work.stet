@@ -1,0 +1,109 @@
+// The work that one job calls for in one stay.
+import ./jobs { Job }
+import ./schedule { Conditions, Status }
+import ./stays { Day, Decline, Stay }
+
+// `:catch_up` is a repeat that was declined the day before.
+pub type Reason = repeat | catch_up | declined | checkout | move_out
+
+// `leg` is the part of the stay whose room the work is in.
+pub data Task { day: Day, leg: Size, reason: Reason }
+
+fn conditions_on(stay: Stay, job: Job, day: Day) -> Conditions {
+  room = stay.legs[stay.leg_on(day)].room
+  Conditions {
+    interval: job.interval(room.room_type, is_checkout_day: day == stay.departure()),
+    is_declined: stay.declines.has(Decline { job: job.id, day }),
+  }
+}
+
+fn conditions(stay: Stay, job: Job) -> List<Conditions> {
+  claim result.size == stay.nights() + 1
+  claim every night, today in result { today == conditions_on(stay, job, stay.arrival() + night) }
+
+  List.filled_by(stay.nights() + 1, night => conditions_on(stay, job, stay.arrival() + night))
+}
+
+// Returns the job's status on each day from arrival to checkout.
+pub fn statuses(stay: Stay, job: Job) -> List<Status> {
+  claim schedule.is_schedule(result, conditions(stay, job))
+
+  schedule.statuses(conditions(stay, job))
+}
+
+// Among rooms that have the same rules for a job, it makes no difference where or when a guest
+// moves.
+pub proof fn a_move_keeps_the_schedule(moved: Stay, settled: Stay, job: Job) {
+  require settled.legs.size == 1, moved.declines == settled.declines
+  require moved.arrival() == settled.arrival(), moved.departure() == settled.departure()
+  require every leg in moved.legs {
+    every is_checkout_day: Bool {
+      job.interval(leg.room.room_type, is_checkout_day)
+        == job.interval(settled.legs[0].room.room_type, is_checkout_day)
+    }
+  }
+
+  claim statuses(moved, job) == statuses(settled, job)
+
+  prove conditions(moved, job) == conditions(settled, job)
+
+  schedule.there_is_one_schedule(
+    statuses(moved, job),
+    statuses(settled, job),
+    conditions(moved, job),
+  )
+}
+
+pub fn repeats(stay: Stay, job: Job) -> List<Task> {
+  // There's a task for just the days when the job is due, in the room that the guest has then.
+  claim every night, status in statuses(stay, job) {
+    (status is not :not_due) == result.any(task => task.day == stay.arrival() + night)
+  }
+
+  claim every task in result {
+    task.leg == stay.leg_on(task.day)
+      and (task.reason is :declined) == stay.declines.has(Decline { job: job.id, day: task.day })
+  }
+
+  found = statuses(stay, job)
+  var tasks = List<Task>()
+  for night, status in found {
+    invariant every earlier in 0..night {
+      if found[earlier] is not :not_due { tasks.any(task => task.day == stay.arrival() + earlier) }
+    }
+
+    if status is :not_due { continue }
+    day: Day = stay.arrival() + night
+    reason: Reason = if status is :declined {
+      :declined
+    } else if found.get(night - 1) == :declined {
+      :catch_up
+    } else {
+      :repeat
+    }
+
+    tasks.push(Task { day, leg: stay.leg_on(day), reason })
+  }
+
+  tasks
+}
+
+// A room that's left in a move needs its checkout jobs too, before another guest can have it.
+pub fn checkouts(stay: Stay, job: Job) -> List<Task> {
+  claim every at, leg in stay.legs {
+    job.is_done_at_checkout(leg.room.room_type) == result.any(task => task.leg == at)
+  }
+
+  claim every task in result {
+    task.day == stay.legs[task.leg].last_day and task.reason is :checkout | :move_out
+  }
+
+  var tasks = List<Task>()
+  for at, leg in stay.legs {
+    if not job.is_done_at_checkout(leg.room.room_type) { continue }
+    reason: Reason = if at == stay.legs.size - 1 { :checkout } else { :move_out }
+    tasks.push(Task { day: leg.last_day, leg: at, reason })
+  }
+
+  tasks
+}
