@@ -1,0 +1,103 @@
+// What the rules file and the stay file share: their lines, their words and their mistakes.
+import printf
+import unicode
+
+pub data Line { number: Int, text: Text }
+
+// What's wrong with the line that's being read.
+pub data Mistake { message: Text }
+
+pub data Problem { line: Line, message: Text }
+
+// All that's wrong with a file.
+pub data Problems { found: List<Problem> }
+
+// Returns the lines that aren't blank or comments. They may end with LF, CR LF or CR.
+pub fn lines(bytes: [u8]) -> List<Line> {
+  body = (bytes.strip_prefix("\u{feff}") else bytes).replace("\r\n", "\n").replace("\r", "\n")
+  var found = List<Line>(), problems = List<Problem>(), number = 0
+  for raw in body.split('\n') {
+    number += 1
+    decoded = raw.utf8_lossy()
+    line = Line { number, text: unicode.trim(decoded) }
+    if line.text.is_empty() or line.text.starts_with("#") { continue }
+    if raw.utf8() is none {
+      problems.push(Problem { line, message: "this isn't UTF-8 text, so save the file as UTF-8" })
+    } else {
+      found.push(line)
+    }
+  }
+
+  fail_if_any(problems)
+  found
+}
+
+pub fn fail_if_any(problems: [Problem]) {
+  claim succeeds == problems.is_empty()
+
+  if not problems.is_empty() {
+    fail Problems { found: problems.sorted_by(p => p.line.number) }
+  }
+}
+
+// Returns the file's name, the line's number and the message, and below them the line itself.
+pub fn Problem.describe(self, file: Str) -> Text {
+  heading = printf.replace_control_chars("{file}, line {@line.number}: {@message}")
+  "{heading}\n    {printf.replace_control_chars(single_spaced(@line.text))}"
+}
+
+pub fn single_spaced(text: Str) -> Text { unicode.words(text).join(" ") }
+
+// Names with the same key are the same name, whatever their capitals and spacing.
+pub fn name_key(name: Str) -> Text { unicode.name_key(single_spaced(name)) }
+
+// Reads part of a line, a word at a time. A comma counts as a word, and keywords ignore capitals.
+pub type Words { all: List<Text>, at: Size = 0 }
+
+pub fn Words.new(text: Str) -> Words {
+  spaced = text.replace(",", " , ")
+  Words { all: unicode.words(spaced).map(word => "{word}") }
+}
+
+pub fn Words.peek(self) -> Str? { try @all.get(@at) }
+
+pub fn Words.next_is(self, keyword: Str) -> Bool {
+  @peek() is some(word) and word.equals_no_case_ascii(keyword)
+}
+
+// Skips these keywords, if all of them come next.
+pub fn Words.eat(edit self, phrase: Str) -> Bool {
+  start = @at
+  for keyword in phrase.words() {
+    if not @next_is(keyword) {
+      @at = start
+      return false
+    }
+
+    @at += 1
+  }
+
+  true
+}
+
+pub fn Words.expected(self, what: Str) -> Mistake {
+  found = if @peek() is some(word) { ", but found \"{word}\"" } else { "" }
+  Mistake { message: "expected {what}{found}" }
+}
+
+pub fn Words.need(edit self, keyword: Str) {
+  if not @eat(keyword) { fail @expected("\"{keyword}\"") }
+}
+
+pub fn Words.need_end(self) {
+  if @peek() is not none { fail @expected("nothing more") }
+}
+
+// Takes the next word, if `convert` accepts it. Otherwise the mistake says that `what` was
+// expected.
+pub fn Words.read<T: Owned>(edit self, what: Str, convert: fn(Str) -> T?) -> T {
+  word = @peek() else fail @expected(what)
+  value = convert(word) else fail @expected(what)
+  @at += 1
+  value
+}
