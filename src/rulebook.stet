@@ -1,0 +1,182 @@
+// Reads the rules file. README.md has its grammar.
+import ./jobs { Interval, Job, Repeat, RoomType, Rule, Scope }
+import ./rooms { Declaration, Directory, Range, Room }
+import ./source { Mistake, Problem, Words }
+
+pub type Rulebook {
+  pub readonly jobs: List<Job> = [],        // in the order of their first rules
+  job_ids: Map<Text, Size> = Map(),         // by name key
+  room_types: Map<Text, RoomType> = Map(),  // by name key
+  directory: Directory = Directory(),
+}
+
+// In the stay file, this stands for all the repeating jobs.
+pub const every_job = "everything"
+
+// Fails with every line that can't be understood.
+pub fn parse(bytes: [u8]) -> Rulebook {
+  lines = source.lines(bytes)
+  var book = Rulebook {}, problems = List<Problem>()
+
+  // Rooms are read first, so that a rule can name a type that's declared below it.
+  for line in lines {
+    if line.text.has(':') { continue }
+    book.add_rooms(Words(line.text), line.number) catch mistake {
+      problems.push(Problem { line, message: mistake.message })
+    }
+  }
+
+  for line in lines {
+    (name, some(rule)) = line.text.cut(':') else continue
+    book.add_rule(name, Words(rule.trim_suffix("."))) catch mistake {
+      problems.push(Problem { line, message: mistake.message })
+    }
+  }
+
+  source.fail_if_any(problems)
+  book
+}
+
+pub fn Rulebook.find_room(self, name: Str) -> Room? { @directory.find(name) }
+
+pub fn Rulebook.find_job(self, name: Str) -> read Job? {
+  @jobs[try @job_ids.get(source.name_key(name))]
+}
+
+// Reads a line such as "rooms 101 to 110, 12A are standard rooms".
+fn Rulebook.add_rooms(edit self, take words: Words, line: Int) {
+  if not (words.eat("rooms") or words.eat("room")) {
+    fail Mistake {
+      message: `expected a job, a colon and when it's due, as in "Change sheets: daily"`,
+    }
+  }
+
+  var ranges: List<Range> = [read_range(edit words)]
+  while eat_separator(edit words) { ranges.push(read_range(edit words)) }
+  words.need("are")
+  name = read_type_name(edit words)
+  words.need_end()
+
+  next_type = @room_types.size
+  room_type = @room_types.get_or_insert(name, next_type)
+  for range in ranges {
+    @directory.add(Declaration { rooms: range, room_type, line }) catch earlier {
+      fail Mistake { message: "a room here is already declared on line {earlier.line}" }
+    }
+  }
+}
+
+fn read_range(edit words: Words) -> Range {
+  first = read_word(edit words, "a room")
+  last = if words.eat("to") { read_word(edit words, "a room") } else { first }
+  Range.between(first, last) else fail Mistake { message: "can't count up from {first} to {last}" }
+}
+
+// These end a name, so they can't be part of a room's or a room type's.
+fn is_at_name_end(words: Words) -> Bool {
+  words.peek() is none or [",", "and", "are", "except"].any(keyword => words.next_is(keyword))
+}
+
+fn read_word(edit words: Words, what: Str) -> Text {
+  if is_at_name_end(words) { fail words.expected(what) }
+  words.read(what, word => "{word}")
+}
+
+fn read_type_name(edit words: Words) -> Text {
+  var name = read_word(edit words, "a type of room")
+  while not is_at_name_end(words) { name.add(" {read_word(edit words, "a type of room")}") }
+  source.name_key(name.trim_suffix("."))
+}
+
+fn eat_separator(edit words: Words) -> Bool {
+  words.eat(", and") or words.eat(",") or words.eat("and")
+}
+
+// Reads a rule such as "Replace towels: daily in suites", which has been cut at its colon.
+fn Rulebook.add_rule(edit self, name: Str, take words: Words) {
+  key = source.name_key(name)
+  if key.is_empty() { fail Mistake { message: "expected a job before the colon" } }
+  if key == every_job {
+    fail Mistake { message: "a job can't be called \"{every_job}\"" }
+  }
+
+  rule = @read_rule(edit words)
+  words.need_end()
+
+  next_id = @jobs.size
+  id = @job_ids.get_or_insert(key, next_id)
+  if id == next_id {
+    @jobs.push(Job { id, name: source.single_spaced(name), rules: [] })
+  }
+
+  @jobs[id].rules.push(rule)
+}
+
+fn Rulebook.read_rule(self, edit words: Words) -> Rule {
+  if words.eat("at checkout") {
+    return Rule { timing: :at_checkout, scope: @read_scope(edit words) }
+  }
+
+  nights = read_interval(edit words)
+  scope = @read_scope(edit words)
+  skips_checkout = words.eat(", except at checkout") or words.eat("except at checkout")
+  Rule { timing: :repeating(Repeat { nights, skips_checkout }), scope }
+}
+
+fn read_interval(edit words: Words) -> Interval {
+  if words.eat("daily") or words.eat("nightly") { return 1 }
+  if words.eat("weekly") { return 7 }
+  if not words.eat("every") {
+    fail words.expected(`"daily", "weekly", "every" or "at checkout"`)
+  }
+
+  if words.eat("night") or words.eat("day") { return 1 }
+
+  nights = words.read("a number of nights, from 1 up", word => parse_count(word.lower_ascii()))
+  if not ["night", "nights", "day", "days"].any(unit => words.eat(unit)) {
+    fail words.expected(`"nights" or "days"`)
+  }
+
+  nights
+}
+
+const cardinals: List<Text> = [
+  "one", "two", "three", "four", "five", "six", "seven", "eight", "nine", "ten",
+]
+
+const ordinals: List<Text> = [
+  "first", "second", "third", "fourth", "fifth", "sixth", "seventh", "eighth", "ninth", "tenth",
+]
+
+// Reads "3", "3rd", "three" or "third".
+fn parse_count(word: Str) -> Interval? {
+  if word == "other" { return 2 }
+  if (cardinals.find(word) else ordinals.find(word)) is some(at) { return at + 1 }
+  digits =
+    ["st", "nd", "rd", "th"].filter_map(ending => word.strip_suffix(ending)).first() else word
+  Interval.of(try digits.parse_digits(10))
+}
+
+fn Rulebook.read_scope(self, edit words: Words) -> Scope {
+  if words.eat("in") { return :only(@read_room_types(edit words)) }
+  if words.eat(", except in") or words.eat("except in") {
+    return :except(@read_room_types(edit words))
+  }
+
+  :everywhere
+}
+
+fn Rulebook.read_room_types(self, edit words: Words) -> List<RoomType> {
+  var found = List<RoomType>()
+  loop {
+    name = read_type_name(edit words)
+    found.push(@room_types.get(name) else fail @unknown_room_type(name))
+    if not eat_separator(edit words) or words.next_is("except") { return found }
+  }
+}
+
+fn Rulebook.unknown_room_type(self, name: Str) -> Mistake {
+  known = @room_types.keys().join(", ")
+  hint = if known.is_empty() { "" } else { " (the types are: {known})" }
+  Mistake { message: "no rooms are declared as \"{name}\"{hint}" }
+}

@@ -1,0 +1,89 @@
+import ./helpers { standard, suite }
+import ./jobs { Timing }
+
+const hotel = "rooms 101 to 110 are standard rooms\nRooms 301, 302, and 12A are Suites.\n"
+
+fn rule_for(text: Str) -> Rule { parse("{hotel}Job: {text}").jobs[0].rules[0] }
+
+fn repeating(nights: Interval) -> Timing { :repeating(Repeat { nights }) }
+
+// Returns each problem's line number and message.
+fn problems_in(text: Str) -> List<(Int, Text)> {
+  _ = parse(text) catch problems { return problems.found.map(p => (p.line.number, p.message)) }
+  []
+}
+
+test "an interval can be written in several ways" {
+  (text, nights) = each(
+    ("daily", 1),
+    ("nightly", 1),
+    ("every day", 1),
+    ("every night", 1),
+    ("every other day", 2),
+    ("every third night", 3),
+    ("Every Three Nights.", 3),
+    ("every 3 days", 3),
+    ("every 3rd night", 3),
+    ("weekly", 7),
+    ("every tenth day", 10),
+    ("every 21st night", 21),
+  )
+  expect rule_for(text) == Rule { timing: repeating(Interval(nights)) }
+}
+
+test "a rule can name room types, or leave them out" {
+  expect rule_for("at checkout") == Rule { timing: :at_checkout }
+  expect rule_for("at checkout in SUITES").scope == :only([suite])
+  expect rule_for("daily in suites and standard  rooms").scope == :only([suite, standard])
+  expect rule_for(each("daily except in suites", "daily, except in suites")).scope
+    == :except([suite])
+}
+
+test "a repeating rule can skip the day of checkout" {
+  timing: Timing = :repeating(Repeat { nights: 1, skips_checkout: true })
+  comma = each("", ",")
+  expect rule_for("daily{comma} except at checkout") == Rule { timing }
+  expect rule_for("daily in suites{comma} except at checkout")
+    == Rule { timing, scope: :only([suite]) }
+}
+
+test "rules for one job are gathered under its first spelling" {
+  book = parse("Change  sheets: weekly\nDust: daily\nCHANGE SHEETS: daily in suites\n{hotel}")
+  expect book.jobs.map(job => "{job.id} {job.name} {job.rules.size}")
+    == ["0 Change sheets 2", "1 Dust 1"]
+  expect book.find_job(" dust")?.id == 1
+  expect book.find_room("12a")?.room_type == suite
+}
+
+test "a line that can't be understood is reported" {
+  (line, message) = each(
+    ("Dust daily", `expected a job, a colon and when it's due, as in "Change sheets: daily"`),
+    (": daily", "expected a job before the colon"),
+    ("Everything: daily", `a job can't be called "everything"`),
+    ("Dust:", `expected "daily", "weekly", "every" or "at checkout"`),
+    ("Dust: often", `expected "daily", "weekly", "every" or "at checkout", but found "often"`),
+    ("Dust: every 0 nights", `expected a number of nights, from 1 up, but found "0"`),
+    ("Dust: every -2 nights", `expected a number of nights, from 1 up, but found "-2"`),
+    ("Dust: every 3 weeks", `expected "nights" or "days", but found "weeks"`),
+    ("Dust: daily suites", `expected nothing more, but found "suites"`),
+    ("Dust: daily in", "expected a type of room"),
+    ("Dust: daily in suites and", "expected a type of room"),
+    (
+      "Dust: daily in suits",
+      `no rooms are declared as "suits" (the types are: standard rooms, suites)`,
+    ),
+    ("rooms are lofts", `expected a room, but found "are"`),
+    ("rooms 401 402 are lofts", `expected "are", but found "402"`),
+    ("rooms 401 are bed and breakfast", `expected nothing more, but found "and"`),
+    ("rooms 410 to 401 are lofts", "can't count up from 410 to 401"),
+    ("rooms 110 to 120 are lofts", "a room here is already declared on line 1"),
+  )
+  expect problems_in("{hotel}{line}") == [(3, "{message}")]
+}
+
+test "every bad line is reported, in order" {
+  found = problems_in(
+    "Dust: often\n\n# fine\nrooms 1 are\nMop: daily\nAir: every 99999999999999999999 days"
+  )
+  expect found.map(problem => problem.0) == [1, 4, 6]
+}
