@@ -1,0 +1,121 @@
+// Reads the stay file. README.md has its grammar.
+import time
+import ./rooms { Room }
+import ./rulebook { Rulebook }
+import ./source { Line, Mistake, Problem, Words }
+import ./stays { Day, Leg, Refusal, Stay }
+
+// Fails with every line that can't be understood, or that can't have happened.
+pub fn parse(bytes: [u8], book: Rulebook) -> List<Stay> {
+  var reader = Reader {}, problems = List<Problem>()
+  for line in source.lines(bytes) {
+    reader.read_line(line, book) catch mistake {
+      problems.push(Problem { line, message: mistake.message })
+    }
+  }
+
+  source.fail_if_any(problems)
+  take reader.stays
+}
+
+// Which stay a move or a decline belongs to. After a line that may have been meant to begin a stay,
+// it's `:unknown`, and they're skipped so that one mistake isn't reported many times.
+type Current = no_stay | last_stay | unknown
+
+type Reader { stays: List<Stay> = [], current: Current = :no_stay }
+
+fn Reader.read_line(edit self, line: Line, book: Rulebook) {
+  (head, name) = line.text.cut(':')
+  var words = Words(head)
+  if not words.next_is("moved") and not words.next_is("declined") {
+    @current = :unknown
+    if not words.eat("stay") { fail words.expected(`"stay", "moved" or "declined"`) }
+    @stays.push(read_stay(edit words, name, line.number, book))
+    @current = :last_stay
+    return
+  }
+
+  match @current {
+    :no_stay => fail Mistake { message: "this has to come below the stay that it belongs to" }
+    :unknown => {}
+    :last_stay => {
+      edit stay = @stays[@stays.size - 1]
+      if words.eat("declined") {
+        read_decline(edit stay, edit words, name, book)
+      } else {
+        read_move(edit stay, Words(line.text), line.number, book)
+      }
+    }
+  }
+}
+
+// Reads "stay 2027-01-04 to 2027-01-11 in 101: Ada Lovelace", after its first word.
+fn read_stay(edit words: Words, after_colon: Str?, line: Int, book: Rulebook) -> Stay {
+  first_day = read_day(edit words)
+  words.need("to")
+  last_day = read_day(edit words)
+  words.need("in")
+  room = read_room(edit words, book)
+  guest = read_name(words, after_colon, "the guest's name")
+  if last_day < first_day { fail Mistake { message: "the stay ends before it begins" } }
+  Stay(guest, Leg { room, first_day, last_day, line })
+}
+
+// Reads "moved 2027-01-08 to 301".
+fn read_move(edit stay: Stay, take words: Words, line: Int, book: Rulebook) {
+  words.need("moved")
+  day = read_day(edit words)
+  words.need("to")
+  room = read_room(edit words, book)
+  words.need_end()
+  stay.move(day, room, line) catch refusal { fail explain(refusal, stay) }
+}
+
+// Reads "declined 2027-01-07: Change sheets", after its first word.
+fn read_decline(edit stay: Stay, edit words: Words, after_colon: Str?, book: Rulebook) {
+  day = read_day(edit words)
+  name = read_name(words, after_colon, "a job")
+  for job in declined_jobs(name, book) {
+    stay.decline(job, day) catch refusal { fail explain(refusal, stay) }
+  }
+}
+
+fn declined_jobs(name: Str, book: Rulebook) -> List<Size> {
+  if source.name_key(name) == rulebook.every_job {
+    return book.jobs.filter(job => job.repeats()).map(job => job.id)
+  }
+
+  job = book.find_job(name) else fail Mistake { message: "no rule has a job called \"{name}\"" }
+  if not job.repeats() {
+    fail Mistake { message: "\"{job.name}\" is only done at checkout, so it can't be declined" }
+  }
+
+  [job.id]
+}
+
+fn read_day(edit words: Words) -> Day {
+  words.read("a date such as 2027-01-31", word => time.Date.parse(word)).day_number()
+}
+
+fn read_room(edit words: Words, book: Rulebook) -> Room {
+  words.read("a room that the rules file declares", word => book.find_room(word))
+}
+
+// Returns the name that ends a line, which has to be all that's left of it.
+fn read_name(words: Words, after_colon: Str?, what: Str) -> Text {
+  name = source.single_spaced(after_colon else "")
+  if words.peek() is not none or name.is_empty() { fail words.expected("a colon and {what}") }
+  name
+}
+
+fn explain(refusal: Refusal, stay: Stay) -> Mistake {
+  arrival = time.Date.from_day_number(stay.arrival())
+  departure = time.Date.from_day_number(stay.departure())
+  message: Text = match refusal {
+    :outside_stay => "this is outside the stay, which is from {arrival} to {departure}"
+    :before_last_move => "this is earlier than the move above it"
+    :same_room => "the guest is already in that room"
+  }
+
+  Mistake { message }
+}

@@ -1,0 +1,73 @@
+import ./stays { Decline }
+
+const rules = """
+  rooms 101 to 110 are standard rooms
+  Change sheets: every third night
+  Full cleaning: at checkout
+  Replace towels: daily
+  """
+
+const ada = "stay 1970-01-04 to 1970-01-11 in 101: Ada Lovelace\n"
+
+fn read(text: Str) -> List<Stay> { parse(text, rulebook.parse(rules)) }
+
+// Returns each problem's line number and message.
+fn problems_in(text: Str) -> List<(Int, Text)> {
+  _ = read(text) catch problems { return problems.found.map(p => (p.line.number, p.message)) }
+  []
+}
+
+test "moves and declines belong to the stay above them" {
+  found = read("""
+    stay 1970-01-04 to 1970-01-11 in 101: Ada Lovelace
+      moved 1970-01-08 to 102
+      declined 1970-01-07: change SHEETS
+    Stay 1970-01-01 to 1970-01-03 in 103: Group: Smith, J.
+      declined 1970-01-02: Everything
+    """)
+  expect found.map(stay => "{stay.guest}") == ["Ada Lovelace", "Group: Smith, J."]
+  expect found[0].legs.map(leg => "{leg.room.name} {leg.first_day} {leg.last_day}")
+    == ["101 3 7", "102 7 10"]
+  expect found[0].declines.keys() == [Decline { job: 0, day: 6 }]
+  expect found[1].declines.keys() == [Decline { job: 0, day: 1 }, Decline { job: 2, day: 1 }]
+}
+
+test "a line that can't be understood, or can't have happened, is reported" {
+  outside = "this is outside the stay, which is from 1970-01-04 to 1970-01-11"
+  (line, message) = each(
+    ("left 1970-01-05", `expected "stay", "moved" or "declined", but found "left"`),
+    ("stay 1970-02-30", `expected a date such as 2027-01-31, but found "1970-02-30"`),
+    ("stay 1970-02-02 to 1970-02-01 in 102: Bo", "the stay ends before it begins"),
+    ("stay 1970-02-01 to 1970-02-02 in 102:", "expected a colon and the guest's name"),
+    (
+      "stay 1970-02-01 to 1970-02-02 in 102 103: Bo",
+      `expected a colon and the guest's name, but found "103"`,
+    ),
+    ("moved 1970-01-05 to 111", `expected a room that the rules file declares, but found "111"`),
+    ("moved 1970-01-05 to 102 : noisy", `expected nothing more, but found ":"`),
+    ("moved 1970-01-05 to 101", "the guest is already in that room"),
+    ("moved 1970-01-12 to 102", outside),
+    ("declined 1970-01-03: Change sheets", outside),
+    ("declined 1970-01-05", "expected a colon and a job"),
+    ("declined 1970-01-05: Sheets", `no rule has a job called "Sheets"`),
+    (
+      "declined 1970-01-11: Full cleaning",
+      `"Full cleaning" is only done at checkout, so it can't be declined`,
+    ),
+  )
+  expect problems_in("{ada}{line}") == [(2, "{message}")]
+}
+
+test "lines have to be in order" {
+  expect problems_in(
+    "moved 1970-01-05 to 102\n{ada}moved 1970-01-07 to 102\nmoved 1970-01-06 to 103"
+  )
+    == [
+      (1, "this has to come below the stay that it belongs to"),
+      (4, "this is earlier than the move above it"),
+    ]
+}
+
+test "the lines below a bad stay aren't held against the stay before it" {
+  expect problems_in("{ada}sty 1970-02-01\nmoved 1970-02-02 to 102").map(p => p.0) == [2]
+}
