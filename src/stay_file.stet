@@ -7,15 +7,41 @@ import ./stays { Day, Leg, Refusal, Stay }
 
 // Fails with every line that can't be understood, or that can't have happened.
 pub fn parse(bytes: [u8], book: Rulebook) -> List<Stay> {
+  lines = source.lines(bytes)
   var reader = Reader {}, problems = List<Problem>()
-  for line in source.lines(bytes) {
+  for line in lines {
     reader.read_line(line, book) catch mistake {
       problems.push(Problem { line, message: mistake.message })
     }
   }
 
+  // A move that couldn't be read could look like a double booking, so those are reported first.
   source.fail_if_any(problems)
+  source.fail_if_any(double_bookings(reader.stays, lines))
   take reader.stays
+}
+
+// Finds where a guest is put in a room before the last guest's final day there.
+fn double_bookings(stays: [Stay], lines: [Line]) -> List<Problem> {
+  var legs = stays.flat_map(stay => stay.legs), problems = List<Problem>()
+  legs.sort_by(leg => (leg.room.key, leg.first_day, leg.last_day))
+  for in_room in legs.chunks_by(leg => leg.room.key) {
+    var holder = 0  // Of the legs so far, the one that ends last.
+    for at in 1..in_room.size {
+      leg = in_room[at]
+      if leg.first_day < in_room[holder].last_day {
+        date = time.Date.from_day_number(leg.first_day)
+        problems.push(Problem {
+          line: lines[lines.partition_point(line => line.number < leg.line)],
+          message: "room {leg.room.name} is taken on {date}, by line {in_room[holder].line}",
+        })
+      }
+
+      if leg.last_day > in_room[holder].last_day { holder = at }
+    }
+  }
+
+  problems
 }
 
 // Which stay a move or a decline belongs to. After a line that may have been meant to begin a stay,

@@ -71,3 +71,27 @@ test "lines have to be in order" {
 test "the lines below a bad stay aren't held against the stay before it" {
   expect problems_in("{ada}sty 1970-02-01\nmoved 1970-02-02 to 102").map(p => p.0) == [2]
 }
+
+test "two stays can't have one room on the same night" {
+  others = """
+    # Neither of these overlaps the other, but both overlap Ada.
+    stay 1970-01-05 to 1970-01-05 in 101: Bo
+    stay 1970-01-01 to 1970-01-20 in 102: Cy
+      moved 1970-01-10 to 101
+    """
+  expect problems_in("{ada}{others}") == [
+    (3, "room 101 is taken on 1970-01-05, by line 1"),
+    (5, "room 101 is taken on 1970-01-10, by line 1"),
+  ]
+}
+
+test "a room can change hands in a day, and two guests can swap rooms" {
+  others = """
+      moved 1970-01-06 to 102
+    stay 1970-01-04 to 1970-01-07 in 102: Bo
+      moved 1970-01-06 to 101
+    stay 1970-01-04 to 1970-01-04 in 101: Cy
+    stay 1970-01-01 to 1970-01-04 in 101: Di
+    """
+  expect read("{ada}{others}").size == 4
+}
