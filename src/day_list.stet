@@ -7,17 +7,29 @@ import ./rooms { Room }
 import ./stays { Day, Stay }
 import ./work { Task }
 
+// The days to list, including both ends. An end that's none is open.
+pub data Period { first: Day?, last: Day? }
+
+fn Period.touches(self, first: Day, last: Day) -> Bool {
+  (@first else last) <= last and first <= (@last else first)
+}
+
+fn Period.has(self, day: Day) -> Bool { @touches(day, day) }
+
 data Item { stay: read Stay, job: read Job, task: Task }
 
 fn Item.room(self) -> read Room { @stay.legs[@task.leg].room }
 
 // Passes `add` the lists in order of date. A day with no work has no list.
-pub fn write<E>(jobs: [Job], stays: [Stay], add: fn([u8]) fails E) {
+pub fn write<E>(jobs: [Job], stays: [Stay], period: Period, add: fn([u8]) fails E) {
   var by_day = Map<Day, List<Item>>()
   for stay in stays {
+    if not period.touches(stay.arrival(), stay.departure()) { continue }
     for job in jobs {
       for task in work.repeats(stay, job) + work.checkouts(stay, job) {
-        by_day.get_or_insert(task.day, []).push(Item { stay, job, task })
+        if period.has(task.day) {
+          by_day.get_or_insert(task.day, []).push(Item { stay, job, task })
+        }
       }
     }
   }

@@ -1,20 +1,32 @@
-// roomservice RULES STAYS
+// roomservice RULES STAYS [--on DATE] [--from DATE] [--to DATE]
 //
 // Reads a hotel's housekeeping rules and its guests' stays, and lists each day's work.
 import cli
 import io
-import ./day_list
+import time
+import ./day_list { Period }
 import ./rulebook
 import ./source { Problems }
 import ./stay_file
 
 // Lists the housekeeping work that's due in each room on each day.
 data Options {
-  rules: cli.File,  // the hotel's rooms, and rules such as "Change sheets: every third night"
-  stays: cli.File,  // the guests' stays, room moves and declined jobs
+  rules: cli.File,    // the hotel's rooms, and rules such as "Change sheets: every third night"
+  stays: cli.File,    // the guests' stays, room moves and declined jobs
+  on: time.Date?,     // list only this day, such as 2027-01-31
+  first: time.Date?,  // the first day to list
+  last: time.Date?,   // the last day to list
+}
+  where on is none or (first is none and last is none), "--on can't be used with --from or --to",
+    not (first is some(a) and last is some(b) and a > b), "--from is after --to"
+
+Options is cli.Cli {
+  rules as "RULES", stays as "STAYS", on as "--on DATE", first as "--from DATE", last as "--to DATE"
 }
 
-Options is cli.Cli { rules as "RULES", stays as "STAYS" }
+fn Options.period(self) -> Period {
+  Period { first: (@on else @first)?.day_number(), last: (@on else @last)?.day_number() }
+}
 
 data Failure { exit_code: u8, message: Text }
 
@@ -37,7 +49,7 @@ fn run(options: Options) {
   stays_bytes = read(options.stays)
   stays = stay_file.parse(stays_bytes, book) catch e { fail rejection(options.stays, e) }
 
-  io.with_stdout(add => day_list.write(book.jobs, stays, add)) catch e {
+  io.with_stdout(add => day_list.write(book.jobs, stays, options.period(), add)) catch e {
     fail Failure { exit_code: 3, message: "roomservice: the list is incomplete: {e}" }
   }
 }

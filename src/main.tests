@@ -74,6 +74,35 @@ test "a job that's due for several reasons is listed once, and a decline doesn't
     """)
 }
 
+test "listing only some days doesn't change what's due on them" with scenarios {
+  stays = "stay 2027-01-01 to 2027-01-09 in 101: Ada\ndeclined 2027-01-04: Change the sheets"
+  fourth = "Monday 2027-01-04\n  101  [-] Change the sheets  Ada: night 3, declined\n"
+  eighth = "Friday 2027-01-08\n  101  [ ] Change the sheets  Ada: night 7\n"
+  ninth = "Saturday 2027-01-09\n  101  [ ] Full cleaning  Ada: checkout\n"
+  (options, stdout) = each(
+    ("--on 2027-01-08", eighth),
+    ("--from 2027-01-09", ninth),
+    ("--to 2027-01-04", fourth),
+    ("--from 2027-01-06 --to 2027-01-08", eighth),
+    ("--on 2027-01-07", "No work is due.\n"),
+  )
+  with_files(usual_rules, stays, () => {
+    expect run_command("rules stays {options}") == CommandResult { stdout }
+  })
+}
+
+test "dates that make no period are refused" with scenarios {
+  (options, message) = each(
+    ("--from 2027-01-02 --to 2027-01-01", "--from is after --to"),
+    ("--on 2027-01-02 --to 2027-01-03", "--on can't be used with --from or --to"),
+    ("--on 2027-02-29", "--on"),
+  )
+  with_files(usual_rules, "", () => {
+    outcome = run_command("rules stays {options}")
+    expect outcome.exit_code == 2 and outcome.stdout == "" and outcome.stderr.contains(message)
+  })
+}
+
 test "an empty hotel has no work" with scenarios { expect_list(usual_rules, "", "No work is due.") }
 
 test "a bad rule is reported with its line, and no list is printed" with scenarios {
