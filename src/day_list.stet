@@ -14,7 +14,7 @@ fn Period.touches(self, first: Day, last: Day) -> Bool {
   (@first else last) <= last and first <= (@last else first)
 }
 
-fn Period.has(self, day: Day) -> Bool { @touches(day, day) }
+pub fn Period.has(self, day: Day) -> Bool { @touches(day, day) }
 
 data Item { stay: read Stay, job: read Job, task: Task }
 

@@ -8,6 +8,7 @@ import ./day_list { Period }
 import ./rulebook
 import ./source { Problems }
 import ./stay_file
+import ./warnings
 
 // Lists the housekeeping work that's due in each room on each day.
 data Options {
@@ -47,9 +48,14 @@ fn run(options: Options) {
   rules_bytes = read(options.rules)
   book = rulebook.parse(rules_bytes) catch e { fail rejection(options.rules, e) }
   stays_bytes = read(options.stays)
-  stays = stay_file.parse(stays_bytes, book) catch e { fail rejection(options.stays, e) }
+  guests = stay_file.parse(stays_bytes, book) catch e { fail rejection(options.stays, e) }
 
-  io.with_stdout(add => day_list.write(book.jobs, stays, options.period(), add)) catch e {
+  period = options.period()
+  for warning in warnings.idle_declines(guests, book.jobs, period) {
+    io.print_error(warning.describe(options.stays.text()))
+  }
+
+  io.with_stdout(add => day_list.write(book.jobs, guests.stays, period, add)) catch e {
     fail Failure { exit_code: 3, message: "roomservice: the list is incomplete: {e}" }
   }
 }

@@ -103,6 +103,25 @@ test "dates that make no period are refused" with scenarios {
   })
 }
 
+test "declining a job that isn't due changes nothing, and gets a warning if that day is listed"
+    with scenarios {
+  stays = """
+    stay 2027-01-01 to 2027-01-09 in 101: Ada
+      declined 2027-01-02: everything
+      declined 2027-01-03: change the sheets
+    """
+  stdout = "Monday 2027-01-04\n  101  [ ] Change the sheets  Ada: night 3\n"
+  stderr = """
+    stays, line 3: warning: "Change the sheets" isn't due that day, so this changes nothing
+        declined 2027-01-03: change the sheets
+
+    """
+  with_files(usual_rules, stays, () => {
+    expect run_command("rules stays --to 2027-01-04") == CommandResult { stdout, stderr }
+    expect run_command("rules stays --on 2027-01-04") == CommandResult { stdout }
+  })
+}
+
 test "an empty hotel has no work" with scenarios { expect_list(usual_rules, "", "No work is due.") }
 
 test "a bad rule is reported with its line, and no list is printed" with scenarios {

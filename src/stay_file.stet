@@ -5,8 +5,13 @@ import ./rulebook { Rulebook }
 import ./source { Line, Mistake, Problem, Words }
 import ./stays { Day, Leg, Refusal, Stay }
 
+// A line that declines one job by its name. `stay` is a position in the list of stays.
+pub data NamedDecline { stay: Size, job: Size, day: Day, line: Line }
+
+pub data StayFile { stays: List<Stay>, named_declines: List<NamedDecline> }
+
 // Fails with every line that can't be understood, or that can't have happened.
-pub fn parse(bytes: [u8], book: Rulebook) -> List<Stay> {
+pub fn parse(bytes: [u8], book: Rulebook) -> StayFile {
   lines = source.lines(bytes)
   var reader = Reader {}, problems = List<Problem>()
   for line in lines {
@@ -18,7 +23,7 @@ pub fn parse(bytes: [u8], book: Rulebook) -> List<Stay> {
   // A move that couldn't be read could look like a double booking, so those are reported first.
   source.fail_if_any(problems)
   source.fail_if_any(double_bookings(reader.stays, lines))
-  take reader.stays
+  StayFile { stays: take reader.stays, named_declines: take reader.named_declines }
 }
 
 // Finds where a guest is put in a room before the last guest's final day there.
@@ -48,7 +53,11 @@ fn double_bookings(stays: [Stay], lines: [Line]) -> List<Problem> {
 // it's `:unknown`, and they're skipped so that one mistake isn't reported many times.
 type Current = no_stay | last_stay | unknown
 
-type Reader { stays: List<Stay> = [], current: Current = :no_stay }
+type Reader {
+  stays: List<Stay> = [],
+  named_declines: List<NamedDecline> = [],
+  current: Current = :no_stay,
+}
 
 fn Reader.read_line(edit self, line: Line, book: Rulebook) {
   (head, name) = line.text.cut(':')
@@ -64,14 +73,8 @@ fn Reader.read_line(edit self, line: Line, book: Rulebook) {
   match @current {
     :no_stay => fail Mistake { message: "this has to come below the stay that it belongs to" }
     :unknown => {}
-    :last_stay => {
-      edit stay = @stays[@stays.size - 1]
-      if words.eat("declined") {
-        read_decline(edit stay, edit words, name, book)
-      } else {
-        read_move(edit stay, Words(line.text), line.number, book)
-      }
-    }
+    :last_stay if words.next_is("declined") => @read_decline(edit words, name, line, book)
+    :last_stay => read_move(edit @stays[@stays.size - 1], Words(line.text), line.number, book)
   }
 }
 
@@ -97,26 +100,40 @@ fn read_move(edit stay: Stay, take words: Words, line: Int, book: Rulebook) {
   stay.move(day, room, line) catch refusal { fail explain(refusal, stay) }
 }
 
-// Reads "declined 2027-01-07: Change sheets", after its first word.
-fn read_decline(edit stay: Stay, edit words: Words, after_colon: Str?, book: Rulebook) {
+// Reads "declined 2027-01-07: Change sheets".
+fn Reader.read_decline(
+  edit self,
+  edit words: Words,
+  after_colon: Str?,
+  line: Line,
+  book: Rulebook,
+) {
+  words.need("declined")
   day = read_day(edit words)
   name = read_name(words, after_colon, "a job")
-  for job in declined_jobs(name, book) {
-    stay.decline(job, day) catch refusal { fail explain(refusal, stay) }
+  stay = @stays.size - 1
+  if source.name_key(name) == rulebook.every_job {
+    for job in book.jobs {
+      if job.repeats() { decline(edit @stays[stay], job.id, day) }
+    }
+  } else {
+    job = find_repeating_job(name, book)
+    decline(edit @stays[stay], job, day)
+    @named_declines.push(NamedDecline { stay, job, day, line })
   }
 }
 
-fn declined_jobs(name: Str, book: Rulebook) -> List<Size> {
-  if source.name_key(name) == rulebook.every_job {
-    return book.jobs.filter(job => job.repeats()).map(job => job.id)
-  }
+fn decline(edit stay: Stay, job: Size, day: Day) {
+  stay.decline(job, day) catch refusal { fail explain(refusal, stay) }
+}
 
+fn find_repeating_job(name: Str, book: Rulebook) -> Size {
   job = book.find_job(name) else fail Mistake { message: "no rule has a job called \"{name}\"" }
   if not job.repeats() {
     fail Mistake { message: "\"{job.name}\" is only done at checkout, so it can't be declined" }
   }
 
-  [job.id]
+  job.id
 }
 
 fn read_day(edit words: Words) -> Day {

@@ -9,7 +9,7 @@ const rules = """
 
 const ada = "stay 1970-01-04 to 1970-01-11 in 101: Ada Lovelace\n"
 
-fn read(text: Str) -> List<Stay> { parse(text, rulebook.parse(rules)) }
+fn read(text: Str) -> List<Stay> { parse(text, rulebook.parse(rules)).stays }
 
 // Returns each problem's line number and message.
 fn problems_in(text: Str) -> List<(Int, Text)> {

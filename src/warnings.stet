@@ -1,0 +1,26 @@
+// Finds lines of the stay file that are allowed, but are likely to be slips.
+import ./day_list { Period }
+import ./jobs { Job }
+import ./source { Problem }
+import ./stay_file { StayFile }
+import ./work
+
+// Declining a job that isn't due may be a wrong date. It isn't an error, since a change to the
+// rules can make it true of old lines, and that mustn't stop today's list.
+pub fn idle_declines(file: StayFile, jobs: [Job], period: Period) -> List<Problem> {
+  listed = file.named_declines.filter(decline => period.has(decline.day))
+  var found = List<Problem>()
+  for (stay_at, job_id), declines in listed.group_by(decline => (decline.stay, decline.job)) {
+    stay = file.stays[stay_at]
+    job = jobs[job_id]
+    statuses = work.statuses(stay, job)
+    for decline in declines {
+      if statuses[decline.day - stay.arrival()] is :not_due {
+        message = "warning: \"{job.name}\" isn't due that day, so this changes nothing"
+        found.push(Problem { line: decline.line, message })
+      }
+    }
+  }
+
+  found.sorted_by(problem => problem.line.number)
+}
