@@ -1,0 +1,36 @@
+#!/bin/sh
+# Runs the built program, $PROGRAM, on a year of a 1,000-room hotel, and on the longest stay there is.
+set -eu
+
+cat > rules <<'END'
+rooms 1 to 900 are standard rooms
+rooms 901 to 1000 are suites
+Change the sheets: every third night
+Replace towels: daily in suites
+Full cleaning: at checkout
+END
+
+expect_count() {
+  found=$(grep -cF -- "$2" list)
+  [ "$found" = "$1" ] || { echo "expected $1 lines with '$2', but got $found"; exit 1; }
+}
+
+# Each room has three 9-night stays a month. Sheets are declined on night 3, so they're changed on
+# nights 4 and 7.
+awk 'BEGIN {
+  for (room = 1; room <= 1000; room++) for (month = 1; month <= 12; month++) for (day = 1; day < 28; day += 9) {
+    printf "stay 2027-%02d-%02d to 2027-%02d-%02d in %d: Guest\n", month, day, month, day + 9, room
+    printf "  declined 2027-%02d-%02d: Change the sheets\n", month, day + 3
+  }
+}' > stays
+"$PROGRAM" rules stays > list
+expect_count 36000 '[-] Change the sheets'
+expect_count 72000 '[ ] Change the sheets'
+expect_count 32400 '[ ] Replace towels'
+expect_count 36000 '[ ] Full cleaning'
+
+echo 'stay 0000-01-01 to 9999-12-31 in 901: Methuselah' > stays
+"$PROGRAM" rules stays --on 9999-12-31 > list
+expect_count 1 'Friday 9999-12-31'
+expect_count 1 'Methuselah: night 3652424'
+expect_count 1 'Methuselah: checkout'
