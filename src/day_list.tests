@@ -168,10 +168,7 @@ fn Hotel.stay_file(self) -> Text {
   text
 }
 
-test "the lists match a hotel that's run a day at a time" (
-  policies: [Policy; 4],
-  steps: List<Step>,
-) {
+fn expect_same_lists(policies: [Policy], steps: [Step]) {
   var hotel = Hotel { policies: copy policies[..] }
   for step in [Step.arrive(:nine), :arrive(:lower_suite)] { hotel.take_step(step) }
   for step in steps { hotel.take_step(step) }
@@ -187,4 +184,29 @@ test "the lists match a hotel that's run a day at a time" (
 
   text = printed.into_text() else panic("the list is text")
   expect text.lines().map(line => line.words().list().join(" ")) == hotel.lines
+}
+
+test "the lists match a hotel that's run a day at a time" (
+  policies: [Policy; 4],
+  steps: List<Step>,
+) {
+  expect_same_lists(policies, steps)
+}
+
+// Generated steps seldom decline a job that's due and then move to a room with other rules.
+test "they match for every timing of a decline and a move between types of room" {
+  policies = [
+    Policy { chore: :towels, when: :repeating(each(1, 2), false), rooms: :suites },
+    Policy { chore: :towels, when: :repeating(4, false), rooms: each(:not_suites, :suites) },
+  ]
+  (from, to) = each((Place.nine, Place.upper_suite), (Place.lower_suite, Place.ten))
+  expect_same_lists(policies, [
+    :wait(each(1, 2, 3, 4)),
+    :decline(from, :towels),
+    :wait(each(1, 2)),
+    :move(from, to),
+    :wait(4),
+    :move(to, from),
+    :wait(4),
+  ])
 }
