@@ -37,7 +37,8 @@ fn Range.overlaps(self, other: Range) -> Bool { @has(other.first) or other.has(@
 
 pub data Declaration { rooms: Range, room_type: RoomType, line: Int }
 
-// Ranges are kept as they're written, so a huge one costs no more than a small one.
+// Ranges are kept as they're written, so a huge one costs no more than a small one. They're in the
+// order of `series_order`, for a binary search.
 pub type Directory { declarations: List<Declaration> = [] }
 
 pub fn Directory.new() -> Directory { Directory {} }
@@ -49,11 +50,22 @@ pub fn Directory.add(edit self, take declaration: Declaration) {
     fail AlreadyDeclared { line: earlier.line }
   }
 
-  @declarations.push(declaration)
+  at = @count_starting_by(declaration.rooms.first)
+  @declarations.insert(at, declaration)
+}
+
+// In this order, unlike RoomKey's own, the rooms of a range have no others between them.
+fn series_order(key: RoomKey) -> (Str, Str, Bool, Int) {
+  (key.prefix, key.suffix, key.has_number, key.number)
+}
+
+fn Directory.count_starting_by(self, key: RoomKey) -> Size {
+  @declarations.partition_point(known => series_order(known.rooms.first) <= series_order(key))
 }
 
 pub fn Directory.find(self, name: Str) -> Room? {
   key = RoomKey(name)
-  declaration = try @declarations.first_where(known => known.rooms.has(key))
+  declaration = try @declarations.get(@count_starting_by(key) - 1)
+  if not declaration.rooms.has(key) { return none }
   Room { name, key, room_type: declaration.room_type }
 }

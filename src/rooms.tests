@@ -20,9 +20,11 @@ test "a range counts up through one series of names" {
 
 test "a room is found in the range that holds it" {
   var directory = Directory()
+  declare(edit directory, "Garden", "Garden", 2)
   declare(edit directory, "101", "110", 0)
   declare(edit directory, "105A", "105A", 1)
-  declare(edit directory, "Garden", "Garden", 2)
+  declare(edit directory, "1", "20", 3)
+  expect directory.find("9")?.room_type == 3
   for name in ["101", "105", "110"] { expect directory.find(name)?.room_type == 0 }
   expect directory.find("105a")?.room_type == 1
   expect directory.find("GARDEN")?.room_type == 2
