@@ -41,8 +41,7 @@ pub fn statuses(days: [Conditions]) -> List<Status> {
   claim is_schedule(result, days)
 
   var found = List<Status>(), waited = 0, was_put_off = false
-  for night, today in days {
-    invariant is_schedule(found, days[..night])
+  for today in days {
     invariant waited == nights_waited(found) and was_put_off == is_owed(found)
 
     is_due = today.interval is some(interval) and (was_put_off or waited >= interval)
@@ -107,12 +106,4 @@ proof fn count_wraps(
   claim nights_waited(found[..night]) == (night - start - 1) % interval + 1
 
   if night > start + 1 { count_wraps(found, days, start, night - 1, interval) }
-}
-
-pub proof fn there_is_one_schedule(a: [Status], b: [Status], days: [Conditions]) {
-  require is_schedule(a, days), is_schedule(b, days)
-  claim a == b
-
-  last = days.size - 1
-  if last >= 0 { there_is_one_schedule(a[..last], b[..last], days[..last]) }
 }

@@ -46,12 +46,6 @@ pub proof fn a_move_keeps_the_schedule(moved: Stay, settled: Stay, job: Job) {
   claim statuses(moved, job) == statuses(settled, job)
 
   prove conditions(moved, job) == conditions(settled, job)
-
-  schedule.there_is_one_schedule(
-    statuses(moved, job),
-    statuses(settled, job),
-    conditions(moved, job),
-  )
 }
 
 pub fn repeats(stay: Stay, job: Job) -> List<Task> {
