@@ -1,29 +1,42 @@
 // Runs a small hotel a day at a time, from the README's words, and writes its two files as it goes.
 // The program has to reach the same lists from those files.
+import random
 import ./rulebook
 import ./stay_file
 
-table Place   | number: Int | is_suite: Bool {
-  nine        | 9           | false
-  ten         | 10          | false
-  lower_suite | 30          | true
-  upper_suite | 200         | true
+type Kind = singles | suites | lofts
+
+table Place   | number: Int | kind: Kind {
+  nine        | 9           | :singles
+  ten         | 10          | :singles
+  lower_suite | 30          | :suites
+  loft        | 41          | :lofts
+  upper_suite | 200         | :suites
 }
+
+const rooms_lines = "rooms 9 to 10 are singles\nrooms 30, 200 are suites\nroom 41 are lofts\n"
 
 type Chore = sheets | towels
 type Nights = Int where 1 <= it <= 4
 type When = repeating(Nights, Bool) | at_checkout
-type Where = anywhere | suites | not_suites
+type Kinds = List<Kind> where 1 <= it.size <= 3
+type Where = anywhere | only(Kinds) | except(Kinds)
 data Policy { chore: Chore, when: When, rooms: Where }
 
 // A guest is named by the room that they're in. A step that isn't possible is skipped.
-type Step = wait(Nights) | arrive(Place) | leave(Place) | move(Place, Place) | decline(Place, Chore)
+type Step =
+  | wait(Nights)
+  | arrive(Place)
+  | leave(Place)
+  | move(Place, Place)
+  | decline(Place, Chore)
+  | do_not_disturb(Place)
 
 fn Policy.line(self) -> Text {
   rooms = match @rooms {
     :anywhere => ""
-    :suites => " in suites"
-    :not_suites => " except in suites"
+    :only(kinds) => " in {kinds.map(kind => "{kind.name}").join(" and ")}"
+    :except(kinds) => " except in {kinds.map(kind => "{kind.name}").join(", ")}"
   }
 
   match @when {
@@ -34,7 +47,11 @@ fn Policy.line(self) -> Text {
 }
 
 fn Policy.covers(self, chore: Chore, place: Place) -> Bool {
-  @chore == chore and (@rooms is :anywhere or (@rooms is :suites) == place.is_suite)
+  @chore == chore and match @rooms {
+    :anywhere => true
+    :only(kinds) => kinds.any(kind => kind == place.kind)
+    :except(kinds) => kinds.all(kind => kind != place.kind)
+  }
 }
 
 data Guest {
@@ -49,11 +66,15 @@ data Guest {
   vacated_today: List<(Place, Text)> = [],
 }
 
+// `guest` is a position among the guests, who are in the order of their arrival.
+data Note { guest: Int, why: Text }
+data Entry { day: Int, place: Place, chore: Chore, notes: List<Note> }
+
 data Hotel {
   policies: List<Policy>,
   today: Int = 0,
   guests: List<Guest> = [],
-  lines: List<Text> = [],
+  entries: List<Entry> = [],
 }
 
 // Day 0 is Sunday 2028-02-20, so that runs cross a leap day.
@@ -87,6 +108,10 @@ fn Hotel.take_step(edit self, step: Step) {
         @guests[at].events.add("declined {date(@today)}: {chore.name}\n")
       }
     }
+    :do_not_disturb(place) => if @guest_in(place) is some(at) {
+      for chore in Chore.all { _ = @guests[at].declined_on.add((chore, @today)) }
+      @guests[at].events.add("declined {date(@today)}: everything\n")
+    }
   }
 }
 
@@ -116,18 +141,18 @@ fn Guest.serve(edit self, chore: Chore, today: Int, policies: [Policy]) -> Text?
   }
 }
 
-fn Hotel.notes_for(edit self, place: Place, chore: Chore) -> List<Text> {
+fn Hotel.notes_for(edit self, place: Place, chore: Chore) -> List<Note> {
   at_checkout = @policies.any(policy => policy.covers(chore, place) and policy.when is :at_checkout)
-  var notes = List<Text>()
+  var notes = List<Note>()
   for at in 0..@guests.size {
     edit guest = @guests[at]
     is_here = guest.place == place and (guest.left is none or guest.left == @today)
-    if is_here and guest.serve(chore, @today, @policies) is some(note) {
-      notes.push("G{at}: {note}")
+    if is_here and guest.serve(chore, @today, @policies) is some(why) {
+      notes.push(Note { guest: at, why })
     }
 
-    for (vacated, note) in guest.vacated_today {
-      if at_checkout and vacated == place { notes.push("G{at}: {note}") }
+    for (vacated, why) in guest.vacated_today {
+      if at_checkout and vacated == place { notes.push(Note { guest: at, why }) }
     }
   }
 
@@ -135,31 +160,44 @@ fn Hotel.notes_for(edit self, place: Place, chore: Chore) -> List<Text> {
 }
 
 fn Hotel.end_day(edit self) {
-  var chores = List<Chore>(), rows = List<Text>()
+  var chores = List<Chore>()
   for policy in @policies { chores.push_unique(policy.chore) }
   for place in Place.all {
     for chore in chores {
       notes = @notes_for(place, chore)
-      if notes.is_empty() { continue }
-      box = if notes.all(note => note.ends_with("declined")) { "[-]" } else { "[ ]" }
-      rows.push("{place.number} {box} {chore.name} {notes.join("; ")}")
+      if not notes.is_empty() { @entries.push(Entry { day: @today, place, chore, notes }) }
     }
-  }
-
-  if not rows.is_empty() {
-    if not @lines.is_empty() { @lines.push("") }
-    weekday = ["Sun", "Mon", "Tues", "Wednes", "Thurs", "Fri", "Satur"][@today % 7]
-    @lines.push("{weekday}day {date(@today)}")
-    @lines.append(rows)
   }
 
   for edit guest in @guests { guest.vacated_today.clear() }
   @today += 1
 }
 
-fn Hotel.stay_file(self) -> Text {
+// Starts with two guests, and ends by checking everyone out.
+fn Hotel.after(policies: [Policy], steps: [Step]) -> Hotel {
+  var hotel = Hotel { policies: copy policies[..] }
+  for step in [Step.arrive(:nine), :arrive(:lower_suite)] { hotel.take_step(step) }
+  for step in steps { hotel.take_step(step) }
+  for place in Place.all { hotel.take_step(:leave(place)) }
+  hotel.end_day()
+  hotel
+}
+
+fn Hotel.rules_file(self) -> Text {
+  rooms_lines + @policies.map(policy => policy.line()).join("")
+}
+
+// Returns the guests in an order for the stay file, which needn't be the order of their dates.
+fn Hotel.shuffled_guests(self, seed: u64) -> List<Int> {
+  var order = List.filled_by(@guests.size, at => Int(at)), rng = random.new(seed)
+  rng.shuffle(edit order)
+  order
+}
+
+fn Hotel.stay_file(self, order: [Int]) -> Text {
   var text = ""
-  for at, guest in @guests {
+  for at in order {
+    guest = @guests[at]
     left = guest.left else panic("everyone has left")
     text.add("stay {date(guest.arrived)} to {date(left)} in {guest.first_place.number}: G{at}\n")
     text.add(guest.events)
@@ -168,45 +206,64 @@ fn Hotel.stay_file(self) -> Text {
   text
 }
 
-fn expect_same_lists(policies: [Policy], steps: [Step]) {
-  var hotel = Hotel { policies: copy policies[..] }
-  for step in [Step.arrive(:nine), :arrive(:lower_suite)] { hotel.take_step(step) }
-  for step in steps { hotel.take_step(step) }
-  for place in Place.all { hotel.take_step(:leave(place)) }
-  hotel.end_day()
-  if hotel.lines.is_empty() { hotel.lines.push("No work is due.") }
+// The guests on one line are in the stay file's order.
+fn Entry.line(self, order: [Int]) -> Text {
+  notes = order.flat_map(guest => @notes.filter(note => note.guest == guest))
+  box = if notes.all(note => note.why.ends_with("declined")) { "[-]" } else { "[ ]" }
+  reasons = notes.map(note => "G{note.guest}: {note.why}").join("; ")
+  "{@place.number} {box} {@chore.name} {reasons}"
+}
 
-  rules = policies.map(policy => policy.line()).join("")
-  book = rulebook.parse("rooms 9 to 10 are small\nrooms 30, 200 are suites\n{rules}")
-  stays = stay_file.parse(hotel.stay_file(), book).stays
+// Returns the lines of the lists, with single spaces between their columns.
+fn Hotel.lists(self, order: [Int]) -> List<Text> {
+  var lines = List<Text>()
+  for day in 0..@today {
+    entries = @entries.filter(entry => entry.day == day)
+    if entries.is_empty() { continue }
+    if not lines.is_empty() { lines.push("") }
+    weekday = ["Sun", "Mon", "Tues", "Wednes", "Thurs", "Fri", "Satur"][day % 7]
+    lines.push("{weekday}day {date(day)}")
+    for entry in entries { lines.push(entry.line(order)) }
+  }
+
+  if lines.is_empty() { ["No work is due."] } else { lines }
+}
+
+fn expect_same_lists(hotel: Hotel, order: [Int]) {
+  book = rulebook.parse(hotel.rules_file())
+  stays = stay_file.parse(hotel.stay_file(order), book).stays
   var printed = List<u8>()
   write(book.jobs, stays, Period { first: none, last: none }, piece => printed.extend(piece))
 
   text = printed.into_text() else panic("the list is text")
-  expect text.lines().map(line => line.words().list().join(" ")) == hotel.lines
+  expect text.lines().map(line => line.words().list().join(" ")) == hotel.lists(order)
 }
 
 test "the lists match a hotel that's run a day at a time" (
   policies: [Policy; 4],
   steps: List<Step>,
+  seed: u64,
 ) {
-  expect_same_lists(policies, steps)
+  hotel = Hotel.after(policies, steps)
+  expect_same_lists(hotel, hotel.shuffled_guests(seed))
 }
 
 // Generated steps seldom decline a job that's due and then move to a room with other rules.
 test "they match for every timing of a decline and a move between types of room" {
+  elsewhere: Where = if each(true, false) { :except([:suites]) } else { :only([:suites]) }
   policies = [
-    Policy { chore: :towels, when: :repeating(each(1, 2), false), rooms: :suites },
-    Policy { chore: :towels, when: :repeating(4, false), rooms: each(:not_suites, :suites) },
+    Policy { chore: :towels, when: :repeating(each(1, 2), false), rooms: :only([:suites]) },
+    Policy { chore: :towels, when: :repeating(4, false), rooms: elsewhere },
   ]
   (from, to) = each((Place.nine, Place.upper_suite), (Place.lower_suite, Place.ten))
-  expect_same_lists(policies, [
+  hotel = Hotel.after(policies, [
     :wait(each(1, 2, 3, 4)),
-    :decline(from, :towels),
+    each(Step.decline(from, :towels), Step.do_not_disturb(from)),
     :wait(each(1, 2)),
     :move(from, to),
     :wait(4),
     :move(to, from),
     :wait(4),
   ])
+  expect_same_lists(hotel, [0, 1])
 }
