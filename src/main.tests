@@ -1,5 +1,7 @@
 // These tests run the real main on a simulated machine.
+import sim
 import server/scenarios { CommandResult, run_command, start_command }
+import ./model_hotel { Hotel, Place, Policy, Step, Where, date }
 
 const usual_rules = """
   rooms 9 to 110 are standard rooms
@@ -161,5 +163,69 @@ test "a reader that goes away ends the tool with 141" with scenarios {
     process = start_command("rules stays")
     process.close_output()
     expect process.wait_for_exit(1m) == 141
+  })
+}
+
+// Expects these options to give the model's lists and warnings for the days from `first` to `last`.
+fn expect_days(hotel: Hotel, order: [Int], options: Str, first: Int, last: Int) {
+  outcome = run_command("rules stays {options}")
+  printed = outcome.stdout.lines().map(line => line.words().list().join(" "))
+  expect (outcome.exit_code, printed, outcome.stderr)
+    == (0, hotel.lists(order, first, last), hotel.warnings(order, first, last))
+}
+
+fn expect_same_lists(hotel: Hotel, order: [Int]) {
+  with_files(hotel.rules_file(), hotel.stay_file(order), () => {
+    expect_days(hotel, order, "", 0, hotel.today)
+  })
+}
+
+test "the lists match a hotel that's run a day at a time" (
+  policies: [Policy; 4],
+  steps: List<Step>,
+  seed: u64,
+) with scenarios {
+  hotel = Hotel.after(policies, steps)
+  expect_same_lists(hotel, hotel.shuffled_guests(seed))
+}
+
+// Generated steps seldom decline a job that's due and then move to a room with other rules.
+test "they match for every timing of a decline and a move between types of room" with scenarios {
+  elsewhere: Where = if each(true, false) { :except([:suites]) } else { :only([:suites]) }
+  policies = [
+    Policy { chore: :towels, when: :repeating(each(1, 2), false), rooms: :only([:suites]) },
+    Policy { chore: :towels, when: :repeating(4, false), rooms: elsewhere },
+  ]
+  (from, to) = each((Place.nine, Place.upper_suite), (Place.lower_suite, Place.ten))
+  hotel = Hotel.after(policies, [
+    :wait(each(1, 2, 3, 4)),
+    each(Step.decline(from, :towels), Step.do_not_disturb(from)),
+    :wait(each(1, 2)),
+    :move(from, to),
+    :wait(4),
+    :move(to, from),
+    :wait(4),
+  ])
+  expect_same_lists(hotel, [0, 1])
+}
+
+type FewSteps = List<Step> where it.size <= 16
+
+test "any day or range of days has just its part of the model's lists" (
+  policies: [Policy; 4],
+  steps: FewSteps,
+  seed: u64,
+) with scenarios {
+  hotel = Hotel.after(policies, steps)
+  order = hotel.shuffled_guests(seed)
+  with_files(hotel.rules_file(), hotel.stay_file(order), () => {
+    // These include a day before the first arrival, and one after the last checkout.
+    for day in -1..=hotel.today { expect_days(hotel, order, "--on {date(day)}", day, day) }
+
+    first = Sim.below(hotel.today + 2) - 1
+    last = first + Sim.below(hotel.today - first + 1)
+    expect_days(hotel, order, "--from {date(first)}", first, hotel.today)
+    expect_days(hotel, order, "--to {date(last)}", -1, last)
+    expect_days(hotel, order, "--from {date(first)} --to {date(last)}", first, last)
   })
 }

@@ -1,30 +1,29 @@
 // Runs a small hotel a day at a time, from the README's words, and writes its two files as it goes.
 // The program has to reach the same lists from those files.
 import random
-import ./rulebook
-import ./stay_file
+import time
 
-type Kind = singles | suites | lofts
+pub type Kind = singles | suites | lofts
 
-table Place   | number: Int | kind: Kind {
-  nine        | 9           | :singles
-  ten         | 10          | :singles
-  lower_suite | 30          | :suites
-  loft        | 41          | :lofts
-  upper_suite | 200         | :suites
+pub table Place | number: Int | kind: Kind {
+  nine          | 9           | :singles
+  ten           | 10          | :singles
+  lower_suite   | 30          | :suites
+  loft          | 41          | :lofts
+  upper_suite   | 200         | :suites
 }
 
 const rooms_lines = "rooms 9 to 10 are singles\nrooms 30, 200 are suites\nroom 41 are lofts\n"
 
-type Chore = sheets | towels
-type Nights = Int where 1 <= it <= 4
-type When = repeating(Nights, Bool) | at_checkout
-type Kinds = List<Kind> where 1 <= it.size <= 3
-type Where = anywhere | only(Kinds) | except(Kinds)
-data Policy { chore: Chore, when: When, rooms: Where }
+pub type Chore = sheets | towels
+pub type Nights = Int where 1 <= it <= 4
+pub type When = repeating(Nights, Bool) | at_checkout
+pub type Kinds = List<Kind> where 1 <= it.size <= 3
+pub type Where = anywhere | only(Kinds) | except(Kinds)
+pub data Policy { chore: Chore, when: When, rooms: Where }
 
 // A guest is named by the room that they're in. A step that isn't possible is skipped.
-type Step =
+pub type Step =
   | wait(Nights)
   | arrive(Place)
   | leave(Place)
@@ -54,12 +53,15 @@ fn Policy.covers(self, chore: Chore, place: Place) -> Bool {
   }
 }
 
+// A line below a stay. `named_decline` has the day and the chore, if it declines one by name.
+data Event { line: Text, named_decline: (Int, Chore)? = none }
+
 data Guest {
   first_place: Place,
   place: Place,
   arrived: Int,
   left: Int? = none,
-  events: Text = "",
+  events: List<Event> = [],
   last_done: Map<Chore, Int> = Map(),
   declined_on: Set<(Chore, Int)> = Set(),
   put_off_on: Map<Chore, Int> = Map(),
@@ -70,15 +72,15 @@ data Guest {
 data Note { guest: Int, why: Text }
 data Entry { day: Int, place: Place, chore: Chore, notes: List<Note> }
 
-data Hotel {
+pub type Hotel {
   policies: List<Policy>,
-  today: Int = 0,
+  pub readonly today: Int = 0,
   guests: List<Guest> = [],
   entries: List<Entry> = [],
 }
 
 // Day 0 is Sunday 2028-02-20, so that runs cross a leap day.
-fn date(day: Int) -> time.Date {
+pub fn date(day: Int) -> time.Date {
   time.Date.of(2028, 2, 20)?.plus_days(day) else panic("a run is short")
 }
 
@@ -99,18 +101,19 @@ fn Hotel.take_step(edit self, step: Step) {
     :move(from, to) => if @guest_in(from) is some(at) and @guest_in(to) is none {
       @guests[at].place = to
       @guests[at].vacated_today.push((from, "moved to {to.number}"))
-      @guests[at].events.add("moved {date(@today)} to {to.number}\n")
+      @guests[at].events.push(Event { line: "moved {date(@today)} to {to.number}" })
     }
     :decline(place, chore) => {
       repeats = @policies.any(policy => policy.chore == chore and policy.when is not :at_checkout)
       if repeats and @guest_in(place) is some(at) {
         _ = @guests[at].declined_on.add((chore, @today))
-        @guests[at].events.add("declined {date(@today)}: {chore.name}\n")
+        line = "declined {date(@today)}: {chore.name}"
+        @guests[at].events.push(Event { line, named_decline: (@today, chore) })
       }
     }
     :do_not_disturb(place) => if @guest_in(place) is some(at) {
       for chore in Chore.all { _ = @guests[at].declined_on.add((chore, @today)) }
-      @guests[at].events.add("declined {date(@today)}: everything\n")
+      @guests[at].events.push(Event { line: "declined {date(@today)}: everything" })
     }
   }
 }
@@ -174,7 +177,7 @@ fn Hotel.end_day(edit self) {
 }
 
 // Starts with two guests, and ends by checking everyone out.
-fn Hotel.after(policies: [Policy], steps: [Step]) -> Hotel {
+pub fn Hotel.after(policies: [Policy], steps: [Step]) -> Hotel {
   var hotel = Hotel { policies: copy policies[..] }
   for step in [Step.arrive(:nine), :arrive(:lower_suite)] { hotel.take_step(step) }
   for step in steps { hotel.take_step(step) }
@@ -183,24 +186,24 @@ fn Hotel.after(policies: [Policy], steps: [Step]) -> Hotel {
   hotel
 }
 
-fn Hotel.rules_file(self) -> Text {
+pub fn Hotel.rules_file(self) -> Text {
   rooms_lines + @policies.map(policy => policy.line()).join("")
 }
 
 // Returns the guests in an order for the stay file, which needn't be the order of their dates.
-fn Hotel.shuffled_guests(self, seed: u64) -> List<Int> {
+pub fn Hotel.shuffled_guests(self, seed: u64) -> List<Int> {
   var order = List.filled_by(@guests.size, at => Int(at)), rng = random.new(seed)
   rng.shuffle(edit order)
   order
 }
 
-fn Hotel.stay_file(self, order: [Int]) -> Text {
+pub fn Hotel.stay_file(self, order: [Int]) -> Text {
   var text = ""
   for at in order {
     guest = @guests[at]
     left = guest.left else panic("everyone has left")
     text.add("stay {date(guest.arrived)} to {date(left)} in {guest.first_place.number}: G{at}\n")
-    text.add(guest.events)
+    for event in guest.events { text.add("{event.line}\n") }
   }
 
   text
@@ -214,10 +217,10 @@ fn Entry.line(self, order: [Int]) -> Text {
   "{@place.number} {box} {@chore.name} {reasons}"
 }
 
-// Returns the lines of the lists, with single spaces between their columns.
-fn Hotel.lists(self, order: [Int]) -> List<Text> {
+// Returns the lines of these days' lists, with single spaces between their columns.
+pub fn Hotel.lists(self, order: [Int], first: Int, last: Int) -> List<Text> {
   var lines = List<Text>()
-  for day in 0..@today {
+  for day in first..=last {
     entries = @entries.filter(entry => entry.day == day)
     if entries.is_empty() { continue }
     if not lines.is_empty() { lines.push("") }
@@ -229,41 +232,26 @@ fn Hotel.lists(self, order: [Int]) -> List<Text> {
   if lines.is_empty() { ["No work is due."] } else { lines }
 }
 
-fn expect_same_lists(hotel: Hotel, order: [Int]) {
-  book = rulebook.parse(hotel.rules_file())
-  stays = stay_file.parse(hotel.stay_file(order), book).stays
-  var printed = List<u8>()
-  write(book.jobs, stays, Period { first: none, last: none }, piece => printed.extend(piece))
+// Returns the warning for each line that declines a job by name, on one of these days, when the
+// guest had no such job to decline.
+pub fn Hotel.warnings(self, order: [Int], first: Int, last: Int) -> Text {
+  var text = "", line_number = 0
+  for guest in order {
+    line_number += 1
+    for event in @guests[guest].events {
+      line_number += 1
+      (day, chore) = event.named_decline else continue
+      was_due = @entries.any(entry => {
+        entry.day == day
+          and entry.chore == chore
+          and entry.notes.any(note => note.guest == guest and note.why.ends_with("declined"))
+      })
 
-  text = printed.into_text() else panic("the list is text")
-  expect text.lines().map(line => line.words().list().join(" ")) == hotel.lists(order)
-}
+      if was_due or day < first or day > last { continue }
+      text.add("stays, line {line_number}: warning: \"{chore.name}\" isn't due that day, ")
+      text.add("so this changes nothing\n    {event.line}\n")
+    }
+  }
 
-test "the lists match a hotel that's run a day at a time" (
-  policies: [Policy; 4],
-  steps: List<Step>,
-  seed: u64,
-) {
-  hotel = Hotel.after(policies, steps)
-  expect_same_lists(hotel, hotel.shuffled_guests(seed))
-}
-
-// Generated steps seldom decline a job that's due and then move to a room with other rules.
-test "they match for every timing of a decline and a move between types of room" {
-  elsewhere: Where = if each(true, false) { :except([:suites]) } else { :only([:suites]) }
-  policies = [
-    Policy { chore: :towels, when: :repeating(each(1, 2), false), rooms: :only([:suites]) },
-    Policy { chore: :towels, when: :repeating(4, false), rooms: elsewhere },
-  ]
-  (from, to) = each((Place.nine, Place.upper_suite), (Place.lower_suite, Place.ten))
-  hotel = Hotel.after(policies, [
-    :wait(each(1, 2, 3, 4)),
-    each(Step.decline(from, :towels), Step.do_not_disturb(from)),
-    :wait(each(1, 2)),
-    :move(from, to),
-    :wait(4),
-    :move(to, from),
-    :wait(4),
-  ])
-  expect_same_lists(hotel, [0, 1])
+  text
 }
