@@ -27,12 +27,20 @@ pub fn Stay.departure(self) -> Day { @legs[@legs.size - 1].last_day }
 
 pub fn Stay.nights(self) -> Int { @departure() - @arrival() }
 
+// Whether the guest has this leg's room that night, or checks out of it that day.
+pub spec fn Stay.is_in(self, leg: Int, day: Int) -> Bool {
+  @legs.get(leg) is some(part)
+    and part.first_day <= day
+    and (day < part.last_day or (day == part.last_day and leg == @legs.size - 1))
+}
+
 // Returns the position of the leg that the day ends in, which is the new room on the day of a move.
 // On the day of checkout it's the last leg.
 pub fn Stay.leg_on(self, day: Day) -> Size {
   require @arrival() <= day <= @departure()
   claim result < @legs.size and @legs[result].first_day <= day
   claim day < @legs[result].last_day or result == @legs.size - 1
+  claim every leg in 0..@legs.size { @is_in(leg, day) == (leg == result) }
 
   @legs.partition_point(leg => leg.first_day <= day) - 1
 }
@@ -47,6 +55,17 @@ pub fn Stay.move(edit self, day: Day, take room: Room, line: Int) {
     @legs.last() is some(leg) and leg.room == old room and leg.first_day == day
   }
 
+  // The guest is still in the rooms that they had before it, from the same days.
+  claim if succeeds { @legs.size == old @legs.size + 1 }
+  claim every at, was in old @legs {
+    @legs[at].room == was.room and @legs[at].first_day == was.first_day
+  }
+
+  // It's accepted on any day in the guest's last room, if it's to another one.
+  spec leaving = (old @legs)[old @legs.size - 1]
+  claim succeeds
+    == (leaving.first_day <= day <= leaving.last_day and (old room).key != leaving.room.key)
+
   last = @legs.size - 1
   departure = @departure()
   if day < @arrival() or day > departure { fail Refusal.outside_stay }
@@ -58,6 +77,13 @@ pub fn Stay.move(edit self, day: Day, take room: Room, line: Int) {
 }
 
 pub fn Stay.decline(edit self, job: Size, day: Day) {
+  // Any day of the stay can be declined, and that records this job on this day and nothing else.
+  claim succeeds == (@arrival() <= day <= @departure()) and @legs == old @legs
+  claim every other: Decline {
+    @declines.has(other)
+      == ((old @declines).has(other) or (succeeds and other == Decline { job, day }))
+  }
+
   if day < @arrival() or day > @departure() { fail Refusal.outside_stay }
   _ = @declines.add(Decline { job, day })
 }

@@ -10,6 +10,21 @@ pub type Reason = repeat | catch_up | declined | checkout | move_out
 pub data Task { day: Day, leg: Size, reason: Reason }
 
 fn conditions_on(stay: Stay, job: Job, day: Day) -> Conditions {
+  require stay.arrival() <= day <= stay.departure()
+
+  // A day follows the rules for the room that the guest has then, and their declines of this job.
+  claim any at, leg in stay.legs {
+    stay.is_in(at, day)
+      and job.has_interval(
+        result.interval,
+        leg.room.room_type,
+        day == stay.legs[stay.legs.size - 1].last_day,
+      )
+  }
+
+  claim result.is_declined
+    == any decline in stay.declines { decline.job == job.id and decline.day == day }
+
   room = stay.legs[stay.leg_on(day)].room
   Conditions {
     interval: job.interval(room.room_type, is_checkout_day: day == stay.departure()),
@@ -85,7 +100,7 @@ pub fn repeats(stay: Stay, job: Job) -> List<Task> {
 // A room that's left in a move needs its checkout jobs too, before another guest can have it.
 pub fn checkouts(stay: Stay, job: Job) -> List<Task> {
   claim every at, leg in stay.legs {
-    job.is_done_at_checkout(leg.room.room_type) == result.any(task => task.leg == at)
+    job.has_checkout_rule(leg.room.room_type) == result.any(task => task.leg == at)
   }
 
   claim every task in result {
