@@ -26,7 +26,7 @@ pub fn write<E>(jobs: [Job], stays: [Stay], period: Period, add: fn([u8]) fails 
   for stay in stays {
     if not period.touches(stay.arrival(), stay.departure()) { continue }
     for job in jobs {
-      for task in work.repeats(stay, job) + work.checkouts(stay, job) {
+      for task in work.all_tasks(stay, job) {
         if period.has(task.day) {
           by_day.get_or_insert(task.day, []).push(Item { stay, job, task })
         }

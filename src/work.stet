@@ -63,7 +63,42 @@ pub proof fn a_move_keeps_the_schedule(moved: Stay, settled: Stay, job: Job) {
   prove conditions(moved, job) == conditions(settled, job)
 }
 
-pub fn repeats(stay: Stay, job: Job) -> List<Task> {
+// Whether the task is one of the repeats in this schedule, in the room that the guest has that day.
+spec fn is_repeat(task: Task, stay: Stay, found: [Status]) -> Bool {
+  night = task.day - stay.legs[0].first_day
+  stay.is_in(task.leg, task.day) and match task.reason {
+    :declined => found.get(night) == :declined
+    :catch_up => found.get(night) == :done and found.get(night - 1) == :declined
+    :repeat => found.get(night) == :done and found.get(night - 1) != :declined
+    :checkout | :move_out => false
+  }
+}
+
+// Whether the task is one of a room's checkout jobs, on the day that the guest leaves that room.
+spec fn is_checkout(task: Task, stay: Stay, job: Job) -> Bool {
+  stay.legs.get(task.leg) is some(leg)
+    and task.day == leg.last_day
+    and job.has_checkout_rule(leg.room.room_type)
+    and if task.leg == stay.legs.size - 1 {
+      task.reason is :checkout
+    } else {
+      task.reason is :move_out
+    }
+}
+
+// Whether the job calls for this task in this stay. No other stay has a say in it.
+pub spec fn is_due(task: Task, stay: Stay, job: Job) -> Bool {
+  is_repeat(task, stay, statuses(stay, job)) or is_checkout(task, stay, job)
+}
+
+// Returns all the work that the job calls for in the stay.
+pub fn all_tasks(stay: Stay, job: Job) -> List<Task> {
+  claim every task: Task { result.has(task) == is_due(task, stay, job) }
+
+  repeats(stay, job) + checkouts(stay, job)
+}
+
+fn repeats(stay: Stay, job: Job) -> List<Task> {
   // There's a task for just the days when the job is due, in the room that the guest has then.
   claim every night, status in statuses(stay, job) {
     (status is not :not_due) == result.any(task => task.day == stay.arrival() + night)
@@ -74,11 +109,19 @@ pub fn repeats(stay: Stay, job: Job) -> List<Task> {
       and (task.reason is :declined) == stay.declines.has(Decline { job: job.id, day: task.day })
   }
 
+  claim every task: Task {
+    result.has(task) == is_repeat(task, stay, statuses(stay, job))
+  }
+
   found = statuses(stay, job)
   var tasks = List<Task>()
   for night, status in found {
     invariant every earlier in 0..night {
       if found[earlier] is not :not_due { tasks.any(task => task.day == stay.arrival() + earlier) }
+    }
+
+    invariant every task: Task {
+      tasks.has(task) == (is_repeat(task, stay, found) and task.day < stay.arrival() + night)
     }
 
     if status is :not_due { continue }
@@ -98,7 +141,7 @@ pub fn repeats(stay: Stay, job: Job) -> List<Task> {
 }
 
 // A room that's left in a move needs its checkout jobs too, before another guest can have it.
-pub fn checkouts(stay: Stay, job: Job) -> List<Task> {
+fn checkouts(stay: Stay, job: Job) -> List<Task> {
   claim every at, leg in stay.legs {
     job.has_checkout_rule(leg.room.room_type) == result.any(task => task.leg == at)
   }
@@ -107,8 +150,14 @@ pub fn checkouts(stay: Stay, job: Job) -> List<Task> {
     task.day == stay.legs[task.leg].last_day and task.reason is :checkout | :move_out
   }
 
+  claim every task: Task { result.has(task) == is_checkout(task, stay, job) }
+
   var tasks = List<Task>()
   for at, leg in stay.legs {
+    invariant every task: Task {
+      tasks.has(task) == (is_checkout(task, stay, job) and task.leg < at)
+    }
+
     if not job.is_done_at_checkout(leg.room.room_type) { continue }
     reason: Reason = if at == stay.legs.size - 1 { :checkout } else { :move_out }
     tasks.push(Task { day: leg.last_day, leg: at, reason })
