@@ -10,30 +10,121 @@ import ./work { Task }
 // The days to list, including both ends. An end that's none is open.
 pub data Period { first: Day?, last: Day? }
 
+pub spec fn Period.includes(self, day: Int) -> Bool {
+  (if @first is some(first) { first <= day }) and (if @last is some(last) { day <= last })
+}
+
 fn Period.touches(self, first: Day, last: Day) -> Bool {
   (@first else last) <= last and first <= (@last else first)
 }
 
-pub fn Period.has(self, day: Day) -> Bool { @touches(day, day) }
+pub fn Period.has(self, day: Day) -> Bool {
+  claim result == @includes(day)
+
+  @touches(day, day)
+}
 
 data Item { stay: read Stay, job: read Job, task: Task }
 
 fn Item.room(self) -> read Room { @stay.legs[@task.leg].room }
 
-// Passes `add` the lists in order of date. A day with no work has no list.
-pub fn write<E>(jobs: [Job], stays: [Stay], period: Period, add: fn([u8]) fails E) {
-  var by_day = Map<Day, List<Item>>()
-  for stay in stays {
+type ByDay = Map<Day, List<Item>>
+
+spec fn has_task(by_day: ByDay, stay: Stay, job: Job, task: Task) -> Bool {
+  by_day.get(task.day) is some(items) and any item in items {
+    identical(item.stay, stay) and identical(item.job, job) and item.task == task
+  }
+}
+
+// Whether it has all the work that the job calls for in the stay, on the period's days.
+spec fn has_work(by_day: ByDay, stay: Stay, job: Job, period: Period) -> Bool {
+  every task: Task {
+    if work.is_due(task, stay, job) and period.includes(task.day) {
+      has_task(by_day, stay, job, task)
+    }
+  }
+}
+
+// Whether the item is work that one of the jobs calls for in one of the stays.
+spec fn Item.is_called_for(self, jobs: [Job], stays: [Stay]) -> Bool {
+  (any stay in stays { identical(stay, @stay) })
+    and (any job in jobs { identical(job, @job) })
+    and work.is_due(@task, @stay, @job)
+}
+
+fn gather(jobs: [Job], stays: [Stay], period: Period) -> ByDay {
+  // Every item is work that's due, and is under its own day, which is in the period.
+  claim every day, items in result {
+    period.includes(day)
+      and items.size > 0
+      and every item in items { item.task.day == day and item.is_called_for(jobs, stays) }
+  }
+
+  // No work in the period is left out.
+  claim every stay in stays {
+    every job in jobs { has_work(result, stay, job, period) }
+  }
+
+  var by_day = ByDay()
+  for done, stay in stays {
+    invariant every earlier in stays[..done] {
+      every job in jobs { has_work(by_day, earlier, job, period) }
+    }
+
     if not period.touches(stay.arrival(), stay.departure()) { continue }
-    for job in jobs {
-      for task in work.all_tasks(stay, job) {
-        if period.has(task.day) {
-          by_day.get_or_insert(task.day, []).push(Item { stay, job, task })
-        }
+    for jobs_done, job in jobs {
+      invariant every earlier in stays[..done] {
+        every other in jobs { has_work(by_day, earlier, other, period) }
       }
+
+      invariant every other in jobs[..jobs_done] { has_work(by_day, stay, other, period) }
+
+      add_work(edit by_day, stay, job, period)
     }
   }
 
+  by_day
+}
+
+fn add_work(edit by_day: ByDay, stay: Stay, job: Job, period: Period) {
+  from stay, job
+  claim has_work(by_day, stay, job, period)
+  claim every day, items in old by_day { by_day.get(day) is some(now) and items.is_prefix_of(now) }
+
+  tasks = work.all_tasks(stay, job)
+  for done, task in tasks {
+    invariant every earlier in tasks[..done] {
+      if period.includes(earlier.day) { has_task(by_day, stay, job, earlier) }
+    }
+
+    if period.has(task.day) {
+      by_day.get_or_insert(task.day, []).push(Item { stay, job, task })
+    }
+  }
+}
+
+// A stay gets the same work on a day, whatever other stays there are, whatever order they're in,
+// and whatever other days are listed.
+pub proof fn work_ignores_other_stays_and_days(
+  jobs: [Job],
+  stays: [Stay],
+  period: Period,
+  at: Size,
+  job: Size,
+  task: Task,
+) {
+  require at < stays.size, job < jobs.size, period.includes(task.day)
+  claim has_task(gather(jobs, stays, period), stays[at], jobs[job], task) == has_task(
+    gather(jobs, [stays[at]], Period { first: none, last: none }),
+    stays[at],
+    jobs[job],
+    task,
+  )
+}
+
+// Passes `add` the lists in order of date. A day with no work has no list.
+pub fn write<E>(jobs: [Job], stays: [Stay], period: Period, add: fn([u8]) fails E) {
+  by_day = gather(jobs, stays, period)
   if by_day.is_empty() { add("No work is due.\n") }
   for at, day in by_day.keys().sorted() {
     if at > 0 { add("\n") }
