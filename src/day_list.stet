@@ -3,7 +3,7 @@ import time
 import unicode
 import zone
 import ./jobs { Job }
-import ./rooms { Room }
+import ./rooms { Room, RoomKey }
 import ./stays { Day, Stay }
 import ./work { Task }
 
@@ -24,9 +24,12 @@ pub fn Period.has(self, day: Day) -> Bool {
   @touches(day, day)
 }
 
-data Item { stay: read Stay, job: read Job, task: Task }
+data Item { stay: read Stay, job: read Job, task: Task } where task.leg < stay.legs.size
 
 fn Item.room(self) -> read Room { @stay.legs[@task.leg].room }
+
+// Where the item goes in its day's list.
+fn Item.place(self) -> (read RoomKey, Size) { (@room().key, @job.id) }
 
 type ByDay = Map<Day, List<Item>>
 
@@ -132,16 +135,77 @@ pub fn write<E>(jobs: [Job], stays: [Stay], period: Period, add: fn([u8]) fails 
   }
 }
 
-// A job has one line for a room, even if it's due for two reasons or two guests.
 fn list_for(day: Day, items: [Item]) -> Text {
-  ordered = items.sorted_by(item => (item.room().key, item.job.id))
-  rows = ordered.chunks_by(item => (item.room().key, item.job.id)).map(same => row(same))
+  // The lines are made from all of the day's items, and from no others.
+  claim before lines(listed) { is_permutation(listed, items) }
+
+  prove is_strict_weak_order(items, (a, b) => a.place() < b.place())
+  ordered = items.sorted_by(item => item.place())
   heading = zone.format("%A %F", time.Date.from_day_number(day).start_of_day())
-  "{heading}\n{unicode.format_table(rows, [])}"
+  "{heading}\n{unicode.format_table(lines(ordered).map(line => row(line)), [])}"
+}
+
+spec fn is_same_job_and_room(a: Item, b: Item) -> Bool {
+  a.job.id == b.job.id and a.stay.legs[a.task.leg].room.key == b.stay.legs[b.task.leg].room.key
+}
+
+spec fn is_in_order(items: [Item]) -> Bool {
+  every later in 0..items.size {
+    every earlier in 0..later { not items[later].place() < items[earlier].place() }
+  }
+}
+
+// Returns the items of each line of a day's list.
+fn lines(items: [Item]) -> List<[Item]> {
+  proved require is_in_order(items)
+
+  // The lines have the day's items between them, and no others.
+  claim identical(result.flat_map(line => line), items)
+  claim every line in result {
+    line.size > 0 and every item in line { is_same_job_and_room(item, line[0]) }
+  }
+
+  // A job has one line for a room, even if it's due for two reasons or two guests.
+  claim every later in 0..result.size {
+    every earlier in 0..later {
+      not is_same_job_and_room(result[earlier][0], result[later][0])
+    }
+  }
+
+  proof runs_are_in_order(items)
+  items.chunks_by(item => item.place())
+}
+
+proof fn runs_are_in_order(items: [Item]) {
+  require is_in_order(items)
+
+  spec runs = items.chunks_by(item => item.place())
+  claim every run in runs { not run[0].place() < items[0].place() }
+  claim every later in 0..runs.size {
+    every earlier in 0..later { runs[earlier][0].place() < runs[later][0].place() }
+  }
+
+  decreases items.size
+
+  if items.size > 0 {
+    rest = items[runs[0].size..]
+    prove identical(runs, [items[..runs[0].size]] + rest.chunks_by(item => item.place()))
+    prove if rest.size > 0 { items[0].place() < rest[0].place() }
+    runs_are_in_order(rest)
+  }
 }
 
 // One guest's declining doesn't excuse a job that's also due for another reason.
 fn row(items: [Item]) -> List<Text> {
+  require items.size > 0
+  spec first = items[0]
+  claim result.size == 3 and result[0] == "  {first.stay.legs[first.task.leg].room.name}"
+  claim if any item in items { item.task.reason is not :declined } {
+    result[1] == "[ ] {first.job.name}"
+  } else {
+    result[1] == "[-] {first.job.name}"
+  }
+
   box = if items.all(item => item.task.reason is :declined) { "[-]" } else { "[ ]" }
   [
     "  {items[0].room().name}",
