@@ -24,14 +24,14 @@ pub fn Period.has(self, day: Day) -> Bool {
   @touches(day, day)
 }
 
-data Item { stay: read Stay, job: read Job, task: Task } where task.leg < stay.legs.size
+pub type Item { stay: read Stay, job: read Job, task: Task } where task.leg < stay.legs.size
 
 fn Item.room(self) -> read Room { @stay.legs[@task.leg].room }
 
 // Where the item goes in its day's list.
 fn Item.place(self) -> (read RoomKey, Size) { (@room().key, @job.id) }
 
-type ByDay = Map<Day, List<Item>>
+pub type ByDay = Map<Day, List<Item>>
 
 spec fn has_task(by_day: ByDay, stay: Stay, job: Job, task: Task) -> Bool {
   by_day.get(task.day) is some(items) and any item in items {
@@ -55,7 +55,7 @@ spec fn Item.is_called_for(self, jobs: [Job], stays: [Stay]) -> Bool {
     and work.is_due(@task, @stay, @job)
 }
 
-fn gather(jobs: [Job], stays: [Stay], period: Period) -> ByDay {
+pub fn gather(jobs: [Job], stays: [Stay], period: Period) -> ByDay {
   // Every item is work that's due, and is under its own day, which is in the period.
   claim every day, items in result {
     period.includes(day)
@@ -125,24 +125,54 @@ pub proof fn work_ignores_other_stays_and_days(
   )
 }
 
-// Passes `add` the lists in order of date. A day with no work has no list.
-pub fn write<E>(jobs: [Job], stays: [Stay], period: Period, add: fn([u8]) fails E) {
-  by_day = gather(jobs, stays, period)
-  if by_day.is_empty() { add("No work is due.\n") }
-  for at, day in by_day.keys().sorted() {
-    if at > 0 { add("\n") }
-    add(list_for(day, by_day[day]))
-  }
+// Returns the days that have lists. A day with no work has none.
+pub fn listed_days(by_day: ByDay) -> List<Day> {
+  claim every day: Day { result.has(day) == by_day.has(day) }
+  claim every at in 1..result.size { result[at - 1] < result[at] }
+
+  by_day.keys().sorted()
+}
+
+// All that's printed: the list of each of these days, with a blank line between them.
+pub spec fn printout(days: [Day], by_day: ByDay) -> [u8] {
+  if days.is_empty() { return "No work is due.\n".bytes }
+  days.flat_map(day => section(day, day == days[0], by_day).bytes)
+}
+
+pub fn write<E>(days: [Day], by_day: ByDay, add: fn([u8]) fails E) {
+  if days.is_empty() { return add("No work is due.\n") }
+  for day in days { add(section(day, day == days[0], by_day)) }
+}
+
+fn section(day: Day, is_first: Bool, by_day: ByDay) -> Text {
+  claim result.ends_with(list_for(day, by_day[day]))
+
+  list = list_for(day, by_day[day])
+  if is_first { list } else { "\n{list}" }
 }
 
 fn list_for(day: Day, items: [Item]) -> Text {
   // The lines are made from all of the day's items, and from no others.
   claim before lines(listed) { is_permutation(listed, items) }
 
+  // Each of them is a row of the table under the day's heading.
+  claim any lines(_) returned found { result == "{heading(day)}\n{table_of(found)}" }
+
   prove is_strict_weak_order(items, (a, b) => a.place() < b.place())
   ordered = items.sorted_by(item => item.place())
-  heading = zone.format("%A %F", time.Date.from_day_number(day).start_of_day())
-  "{heading}\n{unicode.format_table(lines(ordered).map(line => row(line)), [])}"
+  "{heading(day)}\n{table_of(lines(ordered))}"
+}
+
+fn heading(day: Day) -> Text {
+  zone.format("%A %F", time.Date.from_day_number(day).start_of_day())
+}
+
+fn table_of(found: [[Item]]) -> Text {
+  claim any unicode.format_table(rows, _) returned text {
+    result == text and rows.size == found.size and every at, line in found { rows[at] == row(line) }
+  }
+
+  unicode.format_table(found.map(line => row(line)), [])
 }
 
 spec fn is_same_job_and_room(a: Item, b: Item) -> Bool {

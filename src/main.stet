@@ -8,6 +8,7 @@ import ./day_list { Period }
 import ./rulebook
 import ./source { Problems }
 import ./stay_file
+import ./stays { Day }
 import ./warnings
 
 // Lists the housekeeping work that's due in each room on each day.
@@ -26,6 +27,13 @@ Options is cli.Cli {
 }
 
 fn Options.period(self) -> Period {
+  claim every day: Int {
+    result.includes(day)
+      == ((if @on is some(date) { day == date.day_number() })
+        and (if @first is some(date) { day >= date.day_number() })
+        and (if @last is some(date) { day <= date.day_number() }))
+  }
+
   Period { first: (@on else @first)?.day_number(), last: (@on else @last)?.day_number() }
 }
 
@@ -40,10 +48,26 @@ fn rejection(file: cli.File, problems: Problems) -> Failure {
   Failure { exit_code: 1, message: described.join("\n") }
 }
 
+fn print_lists(days: [Day], by_day: day_list.ByDay) fails io.Error {
+  claim if succeeds { io.printed() == day_list.printout(days, by_day) }
+
+  io.with_stdout(add => day_list.write(days, by_day, add))
+}
+
 fn run(options: Options) {
   // No list is printed unless both files were accepted.
   claim before io.with_stdout(_) { rulebook.parse returned _ and stay_file.parse returned _ }
   claim never uses Stdout except [io.with_stdout]
+
+  // What's printed is the work that those files call for, on the days that were asked for.
+  claim if succeeds {
+    any rulebook.parse(_) returned book {
+      any stay_file.parse(_, _) returned guests {
+        by_day = day_list.gather(book.jobs, guests.stays, options.period())
+        io.printed() == day_list.printout(day_list.listed_days(by_day), by_day)
+      }
+    }
+  }
 
   rules_bytes = read(options.rules)
   book = rulebook.parse(rules_bytes) catch e { fail rejection(options.rules, e) }
@@ -55,7 +79,8 @@ fn run(options: Options) {
     io.print_error(warning.describe(options.stays.text()))
   }
 
-  io.with_stdout(add => day_list.write(book.jobs, guests.stays, period, add)) catch e {
+  by_day = day_list.gather(book.jobs, guests.stays, period)
+  print_lists(day_list.listed_days(by_day), by_day) catch e {
     fail Failure { exit_code: 3, message: "roomservice: the list is incomplete: {e}" }
   }
 }
