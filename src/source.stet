@@ -12,28 +12,72 @@ pub data Problem { line: Line, message: Text }
 // All that's wrong with a file.
 pub data Problems { found: List<Problem> }
 
-// Returns the lines that aren't blank or comments. They may end with LF, CR LF or CR.
+// The file's lines as an editor shows them, including blank ones. They may end with LF, CR LF or
+// CR.
+spec fn raw_lines(bytes: [u8]) -> List<List<u8>> {
+  (bytes.strip_prefix("\u{feff}") else bytes).replace("\r\n", "\n").replace("\r", "\n").parts('\n')
+}
+
+// Whether the file has this text on the line with this number, counting from 1.
+spec fn Line.is_in(self, raws: [List<u8>]) -> Bool {
+  1 <= @number <= raws.size and @text == trimmed(raws[@number - 1])
+}
+
+spec fn is_blank_or_comment(text: [u8]) -> Bool { text.size == 0 or text[0] == '#' }
+
+fn trimmed(raw: [u8]) -> Text {
+  decoded = raw.utf8_lossy()
+  unicode.trim(decoded)
+}
+
+// Returns the lines that aren't blank or comments.
 pub fn lines(bytes: [u8]) -> List<Line> {
+  // Each of them has its own number, and none is left out.
+  spec raws = raw_lines(bytes)
+  claim if succeeds {
+    every line in result { line.is_in(raws) and not is_blank_or_comment(line.text) }
+  }
+
+  claim if succeeds {
+    every at, raw in raws {
+      is_blank_or_comment(trimmed(raw)) or any line in result { line.number == at + 1 }
+    }
+  }
+
+  // It only fails with lines that aren't UTF-8.
+  claim if fails Problems { found } {
+    found.size > 0 and every problem in found {
+      problem.line.is_in(raws) and not is_utf8(raws[problem.line.number - 1])
+    }
+  }
+
   body = (bytes.strip_prefix("\u{feff}") else bytes).replace("\r\n", "\n").replace("\r", "\n")
-  var found = List<Line>(), problems = List<Problem>(), number = 0
+  var kept = List<Line>(), problems = List<Problem>(), number = 0
   for raw in body.split('\n') {
+    invariant 0 <= number <= raws.size and _rest.remaining() == raws[number..]
+    invariant every at in 0..number {
+      problems.size > 0
+        or is_blank_or_comment(trimmed(raws[at]))
+        or any line in kept { line.number == at + 1 }
+    }
+
     number += 1
-    decoded = raw.utf8_lossy()
-    line = Line { number, text: unicode.trim(decoded) }
+    line = Line { number, text: trimmed(raw) }
     if line.text.is_empty() or line.text.starts_with("#") { continue }
     if raw.utf8() is none {
       problems.push(Problem { line, message: "this isn't UTF-8 text, so save the file as UTF-8" })
     } else {
-      found.push(line)
+      kept.push(line)
     }
   }
 
   fail_if_any(problems)
-  found
+  kept
 }
 
 pub fn fail_if_any(problems: [Problem]) {
   claim succeeds == problems.is_empty()
+  claim if fails Problems { found } { is_permutation(found, problems) }
 
   if not problems.is_empty() {
     fail Problems { found: problems.sorted_by(p => p.line.number) }
