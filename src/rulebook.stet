@@ -1,13 +1,16 @@
 // Reads the rules file. README.md has its grammar.
 import ./jobs { Interval, Job, Repeat, RoomType, Rule, Scope }
 import ./rooms { Declaration, Directory, Range, Room }
-import ./source { Mistake, Problem, Words }
+import ./source { Line, Mistake, Problem, Words }
+
+type RoomTypes = Map<Text, RoomType>  // by name key
+
+data Hotel { room_types: RoomTypes = Map(), directory: Directory = Directory() }
 
 pub type Rulebook {
-  pub readonly jobs: List<Job> = [],        // in the order of their first rules
-  job_ids: Map<Text, Size> = Map(),         // by name key
-  room_types: Map<Text, RoomType> = Map(),  // by name key
-  directory: Directory = Directory(),
+  pub readonly jobs: List<Job> = [],  // in the order of their first rules
+  job_ids: Map<Text, Size> = Map(),   // by name key
+  hotel: Hotel,
 }
 
 // In the stay file, this stands for all the repeating jobs.
@@ -16,35 +19,55 @@ pub const every_job = "everything"
 // Fails with every line that can't be understood.
 pub fn parse(bytes: [u8]) -> Rulebook {
   lines = source.lines(bytes)
-  var book = Rulebook {}, problems = List<Problem>()
 
   // Rooms are read first, so that a rule can name a type that's declared below it.
-  for line in lines {
-    if line.text.has(':') { continue }
-    book.add_rooms(Words(line.text), line.number) catch mistake {
-      problems.push(Problem { line, message: mistake.message })
-    }
-  }
-
-  for line in lines {
-    (name, some(rule)) = line.text.cut(':') else continue
-    book.add_rule(name, Words(rule.trim_suffix("."))) catch mistake {
-      problems.push(Problem { line, message: mistake.message })
-    }
-  }
-
-  source.fail_if_any(problems)
+  (hotel, room_problems) = read_hotel(lines)
+  var book = Rulebook { hotel }
+  rule_problems = book.add_rules(lines)
+  source.fail_if_any(room_problems + rule_problems)
   book
 }
 
-pub fn Rulebook.find_room(self, name: Str) -> Room? { @directory.find(name) }
+fn is_rule(line: Line) -> Bool { line.text.has(':') }
+
+fn read_hotel(lines: [Line]) -> (Hotel, List<Problem>) {
+  var hotel = Hotel {}, problems = List<Problem>()
+  for line in lines {
+    if is_rule(line) { continue }
+    hotel.add_rooms(read_rooms(line.text), line.number) catch mistake {
+      problems.push(Problem { line, message: mistake.message })
+    }
+  }
+
+  (hotel, problems)
+}
+
+fn Rulebook.add_rules(edit self, lines: [Line]) -> List<Problem> {
+  var problems = List<Problem>()
+  for line in lines {
+    if not is_rule(line) { continue }
+    named = read_named_rule(line.text, @hotel.room_types) catch mistake {
+      problems.push(Problem { line, message: mistake.message })
+      continue
+    }
+
+    @add_rule(named)
+  }
+
+  problems
+}
+
+pub fn Rulebook.find_room(self, name: Str) -> Room? { @hotel.directory.find(name) }
 
 pub fn Rulebook.find_job(self, name: Str) -> read Job? {
   @jobs[try @job_ids.get(source.name_key(name))]
 }
 
+data RoomsLine { ranges: List<Range>, type_name: Text }
+
 // Reads a line such as "rooms 101 to 110, 12A are standard rooms".
-fn Rulebook.add_rooms(edit self, take words: Words, line: Int) {
+fn read_rooms(text: Str) -> RoomsLine {
+  var words = Words(text)
   if not (words.eat("rooms") or words.eat("room")) {
     fail Mistake {
       message: `expected a job, a colon and when it's due, as in "Change sheets: daily"`,
@@ -54,12 +77,15 @@ fn Rulebook.add_rooms(edit self, take words: Words, line: Int) {
   var ranges: List<Range> = [read_range(edit words)]
   while eat_separator(edit words) { ranges.push(read_range(edit words)) }
   words.need("are")
-  name = read_type_name(edit words)
+  type_name = read_type_name(edit words)
   words.need_end()
+  RoomsLine { ranges, type_name }
+}
 
+fn Hotel.add_rooms(edit self, rooms: RoomsLine, line: Int) {
   next_type = @room_types.size
-  room_type = @room_types.get_or_insert(name, next_type)
-  for range in ranges {
+  room_type = @room_types.get_or_insert(rooms.type_name, next_type)
+  for range in rooms.ranges {
     @directory.add(Declaration { rooms: range, room_type, line }) catch earlier {
       fail Mistake { message: "a room here is already declared on line {earlier.line}" }
     }
@@ -92,33 +118,37 @@ fn eat_separator(edit words: Words) -> Bool {
   words.eat(", and") or words.eat(",") or words.eat("and")
 }
 
-// Reads a rule such as "Replace towels: daily in suites", which has been cut at its colon.
-fn Rulebook.add_rule(edit self, name: Str, take words: Words) {
+data NamedRule { name: Text, rule: Rule }
+
+// Reads a rule such as "Replace towels: daily in suites".
+fn read_named_rule(text: Str, room_types: RoomTypes) -> NamedRule {
+  (name, some(rest)) = text.cut(':') else panic("a rule has a colon")
   key = source.name_key(name)
   if key.is_empty() { fail Mistake { message: "expected a job before the colon" } }
   if key == every_job {
     fail Mistake { message: "a job can't be called \"{every_job}\"" }
   }
 
-  rule = @read_rule(edit words)
+  var words = Words(rest.trim_suffix("."))
+  rule = read_rule(edit words, room_types)
   words.need_end()
-
-  next_id = @jobs.size
-  id = @job_ids.get_or_insert(key, next_id)
-  if id == next_id {
-    @jobs.push(Job { id, name: source.single_spaced(name), rules: [] })
-  }
-
-  @jobs[id].rules.push(rule)
+  NamedRule { name: source.single_spaced(name), rule }
 }
 
-fn Rulebook.read_rule(self, edit words: Words) -> Rule {
+fn Rulebook.add_rule(edit self, named: NamedRule) {
+  next_id = @jobs.size
+  id = @job_ids.get_or_insert(source.name_key(named.name), next_id)
+  if id == next_id { @jobs.push(Job { id, name: named.name, rules: [] }) }
+  @jobs[id].rules.push(named.rule)
+}
+
+fn read_rule(edit words: Words, room_types: RoomTypes) -> Rule {
   if words.eat("at checkout") {
-    return Rule { timing: :at_checkout, scope: @read_scope(edit words) }
+    return Rule { timing: :at_checkout, scope: read_scope(edit words, room_types) }
   }
 
   nights = read_interval(edit words)
-  scope = @read_scope(edit words)
+  scope = read_scope(edit words, room_types)
   skips_checkout = words.eat(", except at checkout") or words.eat("except at checkout")
   Rule { timing: :repeating(Repeat { nights, skips_checkout }), scope }
 }
@@ -157,26 +187,26 @@ fn parse_count(word: Str) -> Interval? {
   Interval.of(try digits.parse_digits(10))
 }
 
-fn Rulebook.read_scope(self, edit words: Words) -> Scope {
-  if words.eat("in") { return :only(@read_room_types(edit words)) }
+fn read_scope(edit words: Words, room_types: RoomTypes) -> Scope {
+  if words.eat("in") { return :only(read_room_types(edit words, room_types)) }
   if words.eat(", except in") or words.eat("except in") {
-    return :except(@read_room_types(edit words))
+    return :except(read_room_types(edit words, room_types))
   }
 
   :everywhere
 }
 
-fn Rulebook.read_room_types(self, edit words: Words) -> List<RoomType> {
+fn read_room_types(edit words: Words, room_types: RoomTypes) -> List<RoomType> {
   var found = List<RoomType>()
   loop {
     name = read_type_name(edit words)
-    found.push(@room_types.get(name) else fail @unknown_room_type(name))
+    found.push(room_types.get(name) else fail unknown_room_type(name, room_types))
     if not eat_separator(edit words) or words.next_is("except") { return found }
   }
 }
 
-fn Rulebook.unknown_room_type(self, name: Str) -> Mistake {
-  known = @room_types.keys().join(", ")
+fn unknown_room_type(name: Str, room_types: RoomTypes) -> Mistake {
+  known = room_types.keys().join(", ")
   hint = if known.is_empty() { "" } else { " (the types are: {known})" }
   Mistake { message: "no rooms are declared as \"{name}\"{hint}" }
 }
