@@ -45,7 +45,13 @@ pub fn Directory.new() -> Directory { Directory {} }
 
 pub data AlreadyDeclared { line: Int }
 
+pub spec fn Directory.has(self, declaration: Declaration) -> Bool { @declarations.has(declaration) }
+
 pub fn Directory.add(edit self, take declaration: Declaration) {
+  claim every other: Declaration {
+    @has(other) == ((old self).has(other) or (succeeds and other == old declaration))
+  }
+
   if @declarations.first_where(known => known.rooms.overlaps(declaration.rooms)) is some(earlier) {
     fail AlreadyDeclared { line: earlier.line }
   }

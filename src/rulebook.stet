@@ -1,7 +1,7 @@
 // Reads the rules file. README.md has its grammar.
 import ./jobs { Interval, Job, Repeat, RoomType, Rule, Scope }
 import ./rooms { Declaration, Directory, Range, Room }
-import ./source { Line, Mistake, Problem, Words }
+import ./source { Line, Mistake, Problem, Problems, Words }
 
 type RoomTypes = Map<Text, RoomType>  // by name key
 
@@ -12,12 +12,65 @@ pub type Rulebook {
   job_ids: Map<Text, Size> = Map(),   // by name key
   hotel: Hotel,
 }
+  // Each job has its own id and its own name, so the lists can't have one job under two ids.
+  claim every at, job in @jobs {
+    job.id == at and @job_ids.get(source.name_key(job.name)) == at
+  }
+  claim every key, id in @job_ids { id < @jobs.size and source.name_key(@jobs[id].name) == key }
 
 // In the stay file, this stands for all the repeating jobs.
 pub const every_job = "everything"
 
+spec fn is_reported(line: Line, problems: [Problem]) -> Bool {
+  any problem in problems { problem.line == line }
+}
+
+// Whether the hotel has all the rooms that this line declares, with their type.
+spec fn Hotel.follows(self, line: Line) -> Bool {
+  read_rooms(line.text) returns rooms and @has_rooms(rooms, line.number)
+}
+
+spec fn Hotel.has_rooms(self, rooms: RoomsLine, line: Int) -> Bool {
+  @room_types.get(rooms.type_name) is some(room_type) and every range in rooms.ranges {
+    @directory.has(Declaration { rooms: range, room_type, line })
+  }
+}
+
+// Whether this line's rule is among those of the job that it names.
+spec fn Rulebook.follows(self, line: Line) -> Bool {
+  read_named_rule(line.text, @hotel.room_types) returns named and @has_rule(named)
+}
+
+spec fn Rulebook.has_rule(self, named: NamedRule) -> Bool {
+  @job_ids.get(source.name_key(named.name)) is some(id)
+    and @jobs.get(id) is some(job)
+    and job.rules.has(named.rule)
+}
+
 // Fails with every line that can't be understood.
 pub fn parse(bytes: [u8]) -> Rulebook {
+  // If the file is accepted, then every line was understood and is in force.
+  claim if succeeds {
+    source.lines(bytes) returns lines and every line in lines {
+      if is_rule(line) { result.follows(line) } else { result.hotel.follows(line) }
+    }
+  }
+
+  // If it isn't, then the rules that are reported are just those that can't be understood.
+  claim if fails Problems { found }
+      and source.lines(bytes) returns lines
+      and read_hotel(lines) returns (hotel, _) {
+    found.size > 0
+      and (every problem in found { lines.has(problem.line) })
+      and every line in lines {
+        if is_rule(line) {
+          is_reported(line, found) == (read_named_rule(line.text, hotel.room_types) fails)
+        } else {
+          is_reported(line, found) or hotel.follows(line)
+        }
+      }
+  }
+
   lines = source.lines(bytes)
 
   // Rooms are read first, so that a rule can name a type that's declared below it.
@@ -31,6 +84,12 @@ pub fn parse(bytes: [u8]) -> Rulebook {
 fn is_rule(line: Line) -> Bool { line.text.has(':') }
 
 fn read_hotel(lines: [Line]) -> (Hotel, List<Problem>) {
+  claim every line in lines {
+    is_rule(line) or result.0.follows(line) or is_reported(line, result.1)
+  }
+
+  claim every problem in result.1 { lines.has(problem.line) and not is_rule(problem.line) }
+
   var hotel = Hotel {}, problems = List<Problem>()
   for line in lines {
     if is_rule(line) { continue }
@@ -43,8 +102,30 @@ fn read_hotel(lines: [Line]) -> (Hotel, List<Problem>) {
 }
 
 fn Rulebook.add_rules(edit self, lines: [Line]) -> List<Problem> {
+  claim identical(@hotel, old @hotel)
+  claim every line in lines {
+    not is_rule(line) or @follows(line) or is_reported(line, result)
+  }
+
+  claim every line in lines {
+    if is_rule(line) and read_named_rule(line.text, @hotel.room_types) fails {
+      is_reported(line, result)
+    }
+  }
+
+  claim every problem in result {
+    lines.has(problem.line)
+      and is_rule(problem.line)
+      and read_named_rule(problem.line.text, @hotel.room_types) fails
+  }
+
   var problems = List<Problem>()
-  for line in lines {
+  for done, line in lines {
+    invariant identical(@hotel, old @hotel)
+    invariant every earlier in lines[..done] {
+      not is_rule(earlier) or @follows(earlier) or is_reported(earlier, problems)
+    }
+
     if not is_rule(line) { continue }
     named = read_named_rule(line.text, @hotel.room_types) catch mistake {
       problems.push(Problem { line, message: mistake.message })
@@ -83,6 +164,12 @@ fn read_rooms(text: Str) -> RoomsLine {
 }
 
 fn Hotel.add_rooms(edit self, rooms: RoomsLine, line: Int) {
+  claim if succeeds { @has_rooms(rooms, line) }
+  claim every name, room_type in old @room_types { @room_types.get(name) == room_type }
+  claim every known: Declaration {
+    if (old @directory).has(known) { @directory.has(known) }
+  }
+
   next_type = @room_types.size
   room_type = @room_types.get_or_insert(rooms.type_name, next_type)
   for range in rooms.ranges {
@@ -136,6 +223,12 @@ fn read_named_rule(text: Str, room_types: RoomTypes) -> NamedRule {
 }
 
 fn Rulebook.add_rule(edit self, named: NamedRule) {
+  claim identical(@hotel, old @hotel)
+  claim @has_rule(named)
+  claim every other: NamedRule {
+    if (old self).has_rule(other) { @has_rule(other) }
+  }
+
   next_id = @jobs.size
   id = @job_ids.get_or_insert(source.name_key(named.name), next_id)
   if id == next_id { @jobs.push(Job { id, name: named.name, rules: [] }) }
