@@ -59,6 +59,11 @@ fn run(options: Options) {
   claim before io.with_stdout(_) { rulebook.parse returned _ and stay_file.parse returned _ }
   claim never uses Stdout except [io.with_stdout]
 
+  // If the rules file is refused, the run ends with its problems.
+  claim every rulebook.parse(_) failed problems {
+    fails failure and failure.exit_code == 1 and failure == rejection(options.rules, problems)
+  }
+
   // What's printed is the work that those files call for, on the days that were asked for.
   claim if succeeds {
     any rulebook.parse(_) returned book {

@@ -47,6 +47,20 @@ spec fn Rulebook.has_rule(self, named: NamedRule) -> Bool {
     and job.rules.has(named.rule)
 }
 
+// Whether each of a job's rules was read from one of these lines, which names that job.
+spec fn Rulebook.comes_from(self, lines: [Line]) -> Bool {
+  every job in @jobs {
+    every rule in job.rules {
+      any line in lines {
+        is_rule(line)
+          and read_named_rule(line.text, @hotel.room_types) returns named
+          and named.rule == rule
+          and source.name_key(named.name) == source.name_key(job.name)
+      }
+    }
+  }
+}
+
 // Fails with every line that can't be understood.
 pub fn parse(bytes: [u8]) -> Rulebook {
   // If the file is accepted, then every line was understood and is in force.
@@ -56,7 +70,13 @@ pub fn parse(bytes: [u8]) -> Rulebook {
     }
   }
 
-  // If it isn't, then the rules that are reported are just those that can't be understood.
+  // No other rule is.
+  claim if succeeds {
+    source.lines(bytes) returns lines and result.comes_from(lines)
+  }
+
+  // If the file is refused, then the rules that are reported are just those that can't be
+  // understood.
   claim if fails Problems { found }
       and source.lines(bytes) returns lines
       and read_hotel(lines) returns (hotel, _) {
@@ -103,6 +123,7 @@ fn read_hotel(lines: [Line]) -> (Hotel, List<Problem>) {
 
 fn Rulebook.add_rules(edit self, lines: [Line]) -> List<Problem> {
   claim identical(@hotel, old @hotel)
+  claim if (old self).comes_from(lines) { @comes_from(lines) }
   claim every line in lines {
     not is_rule(line) or @follows(line) or is_reported(line, result)
   }
@@ -122,6 +143,7 @@ fn Rulebook.add_rules(edit self, lines: [Line]) -> List<Problem> {
   var problems = List<Problem>()
   for done, line in lines {
     invariant identical(@hotel, old @hotel)
+    invariant if (old self).comes_from(lines) { @comes_from(lines) }
     invariant every earlier in lines[..done] {
       not is_rule(earlier) or @follows(earlier) or is_reported(earlier, problems)
     }
@@ -225,6 +247,13 @@ fn read_named_rule(text: Str, room_types: RoomTypes) -> NamedRule {
 fn Rulebook.add_rule(edit self, named: NamedRule) {
   claim identical(@hotel, old @hotel)
   claim @has_rule(named)
+  claim every at, job in @jobs {
+    every rule in job.rules {
+      (rule == named.rule and source.name_key(job.name) == source.name_key(named.name))
+        or ((old @jobs).get(at) is some(was) and was.name == job.name and was.rules.has(rule))
+    }
+  }
+
   claim every other: NamedRule {
     if (old self).has_rule(other) { @has_rule(other) }
   }
