@@ -1,7 +1,7 @@
 // Reads the rules file. README.md has its grammar.
 import ./jobs { Interval, Job, Repeat, RoomType, Rule, Scope }
 import ./rooms { Declaration, Directory, Range, Room }
-import ./source { Line, Mistake, Problem, Problems, Words }
+import ./source { Line, Mistake, Problem, Problems, Words, is_reported }
 
 type RoomTypes = Map<Text, RoomType>  // by name key
 
@@ -20,10 +20,6 @@ pub type Rulebook {
 
 // In the stay file, this stands for all the repeating jobs.
 pub const every_job = "everything"
-
-spec fn is_reported(line: Line, problems: [Problem]) -> Bool {
-  any problem in problems { problem.line == line }
-}
 
 // Whether the hotel has all the rooms that this line declares, with their type.
 spec fn Hotel.follows(self, line: Line) -> Bool {
@@ -154,7 +150,13 @@ fn Rulebook.add_rules(edit self, lines: [Line]) -> List<Problem> {
       continue
     }
 
+    // These steps keep the proof of the invariant quick.
+    spec before = self
     @add_rule(named)
+    prove @follows(line)
+    prove every earlier in lines[..done] {
+      if is_rule(earlier) and before.follows(earlier) { @follows(earlier) }
+    }
   }
 
   problems

@@ -75,6 +75,10 @@ pub fn lines(bytes: [u8]) -> List<Line> {
   kept
 }
 
+pub spec fn is_reported(line: Line, problems: [Problem]) -> Bool {
+  any problem in problems { problem.line == line }
+}
+
 pub fn fail_if_any(problems: [Problem]) {
   claim succeeds == problems.is_empty()
   claim if fails Problems { found } { is_permutation(found, problems) }

@@ -2,7 +2,7 @@
 import time
 import ./rooms { Room }
 import ./rulebook { Rulebook }
-import ./source { Line, Mistake, Problem, Words }
+import ./source { Line, Mistake, Problem, Problems, Words, is_reported }
 import ./stays { Day, Leg, Refusal, Stay }
 
 // A line that declines one job by its name. `stay` is a position in the list of stays.
@@ -10,11 +10,34 @@ pub data NamedDecline { stay: Size, job: Size, day: Day, line: Line }
 
 pub data StayFile { stays: List<Stay>, named_declines: List<NamedDecline> }
 
+// Whether the line with this number has been read as a stay, a move or a decline.
+spec fn was_read(number: Int) -> Bool {
+  (any read_stay(line: at) returned _ { at == number })
+    or (any read_move(line: at) returned _ { at == number })
+    or (any Reader.read_decline(line: line) returned _ { line.number == number })
+}
+
 // Fails with every line that can't be understood, or that can't have happened.
 pub fn parse(bytes: [u8], book: Rulebook) -> StayFile {
+  // If the file is accepted, then no line was skipped.
+  claim if succeeds {
+    source.lines(bytes) returns lines and every line in lines { was_read(line.number) }
+  }
+
+  // A line that's refused is reported.
+  claim every Reader.read_line(line: refused) failed _ {
+    fails Problems { found } and is_reported(refused, found)
+  }
+
   lines = source.lines(bytes)
   var reader = Reader {}, problems = List<Problem>()
-  for line in lines {
+  for done, line in lines {
+    invariant if problems.is_empty() {
+      reader.current is not :unknown and every earlier in lines[..done] { was_read(earlier.number) }
+    }
+
+    invariant every Reader.read_line(line: refused) failed _ { is_reported(refused, problems) }
+
     reader.read_line(line, book) catch mistake {
       problems.push(Problem { line, message: mistake.message })
     }
@@ -60,6 +83,10 @@ type Reader {
 }
 
 fn Reader.read_line(edit self, line: Line, book: Rulebook) {
+  claim if succeeds and old @current is not :unknown {
+    @current is :last_stay and was_read(line.number)
+  }
+
   (head, name) = line.text.cut(':')
   var words = Words(head)
   if not words.next_is("moved") and not words.next_is("declined") {
