@@ -138,6 +138,45 @@ test "a bad rule is reported with its line, and no list is printed" with scenari
   })
 }
 
+table Written | text: Str                 | is_bad: Bool {
+  blank       | " "                       | false
+  comment     | "# Dust: sometimes"       | false
+  rule        | "Dust: daily in suites"   | false
+  other_rule  | "Mop: at checkout"        | false
+  bad_timing  | "Dust: sometimes"         | true
+  bad_type    | "Mop: daily in lofts"     | true
+  no_colon    | "Dust daily"              | true
+  no_job      | ": daily"                 | true
+  bad_range   | "rooms 9 to 1 are suites" | true
+}
+
+table Ending | text: Str {
+  lf         | "\n"
+  cr_lf      | "\r\n"
+  cr         | "\r"
+}
+
+test "just the bad lines of any rules file are reported, in order and with their numbers" (
+  lines: List<(Written, Ending)>,
+) with scenarios {
+  rules = lines.map(((line, ending)) => "{line.text}{ending.text}").join("")
+  var expected = List<Text>()
+  for at, (line, _) in lines {
+    if line.is_bad { expected.append(["rules, line {at + 1}", "    {line.text}"]) }
+  }
+
+  with_files("{rules}rooms 301 are suites", "", () => {
+    outcome = run_command("rules stays")
+    reported = outcome.stderr.lines().map(line => {
+      if line.starts_with(" ") { "{line}" } else { "{line.cut(':').0}" }
+    })
+
+    expect reported == expected
+    expect (outcome.exit_code, outcome.stdout)
+      == if expected.is_empty() { (0, "No work is due.\n") } else { (1, "") }
+  })
+}
+
 test "a bad stay is reported with its line, and no list is printed" with scenarios {
   stderr = "stays, line 2: the guest is already in that room\n    moved 2027-01-02 to 101\n"
   with_files(

@@ -87,3 +87,51 @@ test "every bad line is reported, in order" {
   )
   expect found.map(problem => problem.0) == [1, 4, 6]
 }
+
+// Lists the rules that README.md's table of parts can make, for a few of its choices.
+fn readme_rules() -> Map<Text, Rule> {
+  whens: List<(Text, Interval)> = [
+    ("daily", 1),
+    ("weekly", 7),
+    ("every night", 1),
+    ("every third night", 3),
+  ]
+  wheres: List<(Text, Scope)> = [
+    ("", :everywhere),
+    (" in suites", :only([suite])),
+    (" in suites and standard rooms", :only([suite, standard])),
+    (" except in suites", :except([suite])),
+    (" except in suites and standard rooms", :except([suite, standard])),
+  ]
+
+  var rules = Map<Text, Rule>()
+  for (rooms, scope) in wheres {
+    rules["at checkout{rooms}"] = Rule { timing: :at_checkout, scope }
+    for (when, nights) in whens {
+      rules["{when}{rooms}"] = Rule { timing: repeating(nights), scope }
+      timing: Timing = :repeating(Repeat { nights, skips_checkout: true })
+      rules["{when}{rooms} except at checkout"] = Rule { timing, scope }
+    }
+  }
+
+  rules
+}
+
+// A reader that passed over a word would follow a rule that nobody wrote.
+test "a rule with a word added, dropped or changed is refused, unless that makes another rule" {
+  rules = readme_rules()
+  for text, rule in rules {
+    expect rule_for(text) == rule
+    words = text.words().map(word => "{word}")
+    for at in 0..=words.size {
+      (before, after) = (words[..at].join(" "), words[min(at + 1, words.size)..].join(" "))
+      added = "{before} never {words[at..].join(" ")}"
+      for slip in [added, "{before} {after}", "{before} never {after}"] {
+        if rules.has(source.single_spaced(slip)) { continue }
+        expect (slip, problems_in("{hotel}Job: {slip}").map(problem => problem.0)) == (slip, [3])
+      }
+    }
+  }
+}
+
+expect problems_in("Dust: daily in suites") == [(1, `no rooms are declared as "suites"`)]
