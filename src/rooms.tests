@@ -37,3 +37,34 @@ test "a room can't be declared twice" {
   (first, last) = each(("90", "101"), ("110", "120"), ("105", "105"), ("1", "999"))
   expect declare(edit directory, first, last, 1) fails AlreadyDeclared { line: 7 }
 }
+
+table Series | prefix: Str | suffix: Str {
+  plain      | ""          | ""
+  wing       | "A"         | ""
+  annex      | ""          | "A"
+}
+
+type Small = Int where 0 <= it <= 12
+
+fn Series.room(self, number: Int) -> Text { "{@prefix}{number}{@suffix}" }
+
+// A wrong type would give a room another room's rules.
+test "the directory agrees with a map of every room" (ranges: List<(Series, Small, Small)>) {
+  var directory = Directory(), types = Map<Text, RoomType>()
+  for room_type, (series, a, b) in ranges {
+    names = List.filled_by((a - b).abs() + 1, at => series.room(min(a, b) + at))
+    (first, last) = (names[0], names[names.size - 1])
+    if names.any(name => types.has(name)) {
+      expect declare(edit directory, first, last, room_type) fails AlreadyDeclared { .. }
+    } else {
+      declare(edit directory, first, last, room_type)
+      for name in names { types[name] = room_type }
+    }
+  }
+
+  for series in Series.all {
+    for number in 0..=13 {
+      expect directory.find(series.room(number))?.room_type == types.get(series.room(number))
+    }
+  }
+}

@@ -95,3 +95,32 @@ test "a room can change hands in a day, and two guests can swap rooms" {
     """
   expect read("{ada}{others}").size == 4
 }
+
+type Early = Int where 0 <= it <= 6
+type Length = Int where 0 <= it <= 3
+data Booking { is_in_101: Bool, arrival: Early, nights: Length }
+type Bookings = List<Booking> where it.size <= 5
+
+// The two can share a room if either has left it by the day that the other arrives.
+fn Booking.clashes(self, other: Booking) -> Bool {
+  @is_in_101 == other.is_in_101
+    and not (@arrival + @nights <= other.arrival or other.arrival + other.nights <= @arrival)
+}
+
+test "stays in any order are refused just if two of them clash" (bookings: Bookings) {
+  var text = "", clashes = List<(Int, Int)>()
+  for at, booking in bookings {
+    dates = "1970-01-1{booking.arrival} to 1970-01-1{booking.arrival + booking.nights}"
+    text.add("stay {dates} in {if booking.is_in_101 { 101 } else { 102 }}: Guest\n")
+    for earlier in 0..at {
+      if booking.clashes(bookings[earlier]) { clashes.push((earlier + 1, at + 1)) }
+    }
+  }
+
+  // One line of each clash is reported, and no line that has none.
+  reported = problems_in(text).map(problem => problem.0)
+  expect clashes.all(((a, b)) => reported.has(a) or reported.has(b))
+  expect reported.all(line => clashes.any(((a, b)) => line == a or line == b))
+}
+
+expect problems_in("{ada}moved") == [(2, "expected a date such as 2027-01-31")]

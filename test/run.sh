@@ -24,6 +24,12 @@ printf 'Wednesday 2027-01-06\n  101  [ ] Full cleaning  Ada: checkout\n' > expec
 expect_exit 0 "$PROGRAM" rules stays
 diff expected out
 
+# A list that was cut short mustn't look complete.
+if [ -w /dev/full ]; then
+  expect_exit 3 sh -c '"$PROGRAM" rules stays > /dev/full'
+  expect_text err 'the list is incomplete'
+fi
+
 expect_exit 2 "$PROGRAM" rules missing
 expect_text err 'no such file or folder'
 
