@@ -70,6 +70,7 @@ pub fn gather(jobs: [Job], stays: [Stay], period: Period) -> ByDay {
 
   var by_day = ByDay()
   for done, stay in stays {
+    // Work that has been gathered stays there, since add_work only adds to a day's items.
     invariant every earlier in stays[..done] {
       every job in jobs { has_work(by_day, earlier, job, period) }
     }
@@ -145,7 +146,7 @@ pub fn write<E>(days: [Day], by_day: ByDay, add: fn([u8]) fails E) {
 }
 
 fn section(day: Day, is_first: Bool, by_day: ByDay) -> Text {
-  claim result.ends_with(list_for(day, by_day[day]))
+  claim result == list_for(day, by_day[day]) or result == "\n{list_for(day, by_day[day])}"
 
   list = list_for(day, by_day[day])
   if is_first { list } else { "\n{list}" }

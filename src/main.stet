@@ -64,6 +64,15 @@ fn run(options: Options) {
     fails failure and failure.exit_code == 1 and failure == rejection(options.rules, problems)
   }
 
+  // Each reader gets the whole of its own file.
+  claim before rulebook.parse(bytes) {
+    any read(file) returned contents { identical(file, options.rules) and contents == bytes }
+  }
+
+  claim before stay_file.parse(bytes, _) {
+    any read(file) returned contents { identical(file, options.stays) and contents == bytes }
+  }
+
   // What's printed is the work that those files call for, on the days that were asked for.
   claim if succeeds {
     any rulebook.parse(_) returned book {
