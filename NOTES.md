@@ -17,13 +17,13 @@
 
 ## Other rules that a user would notice
 - Days with no work are left out. If none has any, the program prints "No work is due."
-- Rooms are listed by number, and a room's jobs in the order of their first rules.
+- Rooms are listed by number, and a room's jobs in the order of their first rules. Guests who share a line are in the stay file's order, which needn't be the order of their dates.
 - A job that's declined on the day of checkout isn't due again.
 - A job that's due for two reasons is marked as declined only if it was declined for both, so a checkout job is still done.
 - Declining a job that isn't due changes nothing. If the line names the job and that day is listed, it gets a warning on standard error, and the lists are still printed.
 - Declining a job that no rule repeats is a mistake, and no job can be called "everything".
 - Two stays can't have one room on the same night, but a room can change hands within a day.
-- A stay can have no nights, and a guest can move on any day of it, even twice. Each room that they leave gets its checkout jobs.
+- A stay can have no nights, and a guest can move on any day of it, even twice. Each room that they leave gets its checkout jobs. Even for no nights, a guest can't have a room in the middle of another guest's time there.
 - Every room and room type that's used has to be declared, anywhere in the rules file, and a room only once. A type's name can't contain a comma, a colon, "and", "are" or "except".
 - Leading zeros don't matter in a room's number, so 007 is room 7. A range may have letters around its numbers, as in `A1 to A20`.
-- Files have to be UTF-8. The stay file isn't read until the rules file has no mistakes, and double bookings are reported once its other mistakes are mended.
+- Files have to be UTF-8, and a file's other mistakes are reported once it is. The stay file isn't read until the rules file has no mistakes, and double bookings are reported once its other mistakes are mended.
