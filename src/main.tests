@@ -124,6 +124,28 @@ test "declining a job that isn't due changes nothing, and gets a warning if that
   })
 }
 
+// Joining two files can leave a byte-order mark inside one, and pasting leaves direction marks.
+test "names that look the same are one job, one type or one room" with scenarios {
+  rules = """
+    rooms 301 are suites
+    rooms 302 are suites\u{200e}
+    Towels: every other night
+    \u{feff}Towels: daily in suites
+    """
+  stays = "stay 2027-01-01 to 2027-01-03 in 302: Ada\ndeclined 2027-01-03: Towels"
+  expect_list(rules, stays, """
+    Saturday 2027-01-02
+      302  [ ] Towels  Ada: night 1
+
+    Sunday 2027-01-03
+      302  [-] Towels  Ada: night 2, declined
+    """)
+
+  with_files("{rules}\nrooms 302\u{200b} are lofts", stays, () => {
+    expect run_command("rules stays").stderr.contains("already declared on line 2")
+  })
+}
+
 test "an empty hotel has no work" with scenarios { expect_list(usual_rules, "", "No work is due.") }
 
 test "a bad rule is reported with its line, and no list is printed" with scenarios {
