@@ -1,6 +1,7 @@
 // These tests run the real main on a simulated machine.
+import random
 import sim
-import server/scenarios { CommandResult, run_command, start_command }
+import server/scenarios { CommandResult, run_command, start_command, write_file }
 import ./model_hotel { Hotel, Place, Policy, Step, Where, date }
 
 const usual_rules = """
@@ -143,6 +144,43 @@ test "names that look the same are one job, one type or one room" with scenarios
 
   with_files("{rules}\nrooms 302\u{200b} are lofts", stays, () => {
     expect run_command("rules stays").stderr.contains("already declared on line 2")
+  })
+}
+
+table Unseen       | text: Str {
+  byte_order_mark  | "\u{feff}"
+  zero_width_space | "\u{200b}"
+  joiner           | "\u{200d}"
+  left_to_right    | "\u{200e}"
+  soft_hyphen      | "\u{ad}"
+  emoji_style      | "\u{fe0f}"
+}
+
+// Puts this character between some of the characters of an ASCII text, and at its ends.
+fn sprinkled(text: Str, unseen: Unseen, seed: u64) -> Text {
+  var rng = random.new(seed)
+  gaps = List.filled_by(text.size + 1, _ => if rng.below(8) == 0 { unseen.text } else { "" })
+  List.filled_by(text.size, at => "{gaps[at]}{text[at..at + 1]}").join("") + gaps[text.size]
+}
+
+test "characters that can't be seen change nothing, wherever they are in either file" (
+  unseen: Unseen,
+  seed: u64,
+) with scenarios {
+  rules = "# Rules\n\n{usual_rules}\nrooms 303 are suites. \nReplace towels: every other night. "
+  stays = """
+    stay 2027-01-01 to 2027-01-09 in 101: Ada
+      declined 2027-01-03: Replace towels
+      declined 2027-01-04: everything
+      moved 2027-01-07 to 303
+    """
+  with_files(rules, stays, () => {
+    write_file("pasted_rules", sprinkled(rules, unseen, seed))
+    write_file("pasted_stays", sprinkled(stays, unseen, seed))
+    typed = run_command("rules stays")
+    pasted = run_command("pasted_rules pasted_stays")
+    expect (pasted.exit_code, pasted.stderr) == (0, "")
+    expect pasted.stdout.replace(unseen.text, "") == typed.stdout
   })
 }
 
