@@ -23,6 +23,10 @@ fn expect_list(rules: Str, stays: Str, list: Str) {
   })
 }
 
+fn unpadded_lines(text: Str) -> List<Text> {
+  text.lines().map(line => line.words().list().join(" "))
+}
+
 test "a decline shifts the work, a move takes it along and a new guest starts afresh"
     with scenarios {
   stays = """
@@ -180,7 +184,13 @@ test "characters that can't be seen change nothing, wherever they are in either 
     typed = run_command("rules stays")
     pasted = run_command("pasted_rules pasted_stays")
     expect (pasted.exit_code, pasted.stderr) == (0, "")
-    expect pasted.stdout.replace(unseen.text, "") == typed.stdout
+    seen = pasted.stdout.replace(unseen.text, "")
+    if unseen is :soft_hyphen {
+      // A terminal gives it a column, so the table is padded for it.
+      expect unpadded_lines(seen) == unpadded_lines(typed.stdout)
+    } else {
+      expect seen == typed.stdout
+    }
   })
 }
 
@@ -268,8 +278,7 @@ test "a reader that goes away ends the tool with 141" with scenarios {
 // Expects these options to give the model's lists and warnings for the days from `first` to `last`.
 fn expect_days(hotel: Hotel, order: [Int], options: Str, first: Int, last: Int) {
   outcome = run_command("rules stays {options}")
-  printed = outcome.stdout.lines().map(line => line.words().list().join(" "))
-  expect (outcome.exit_code, printed, outcome.stderr)
+  expect (outcome.exit_code, unpadded_lines(outcome.stdout), outcome.stderr)
     == (0, hotel.lists(order, first, last), hotel.warnings(order, first, last))
 }
 

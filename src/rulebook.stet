@@ -154,6 +154,11 @@ fn Rulebook.add_rules(edit self, lines: [Line]) -> List<Problem> {
     spec before = self
     @add_rule(named)
     prove @follows(line)
+    prove if before.comes_from(lines) { @comes_from(lines) } by {
+      prove lines.has(line) and is_rule(line)
+      prove read_named_rule(line.text, @hotel.room_types) returns same and identical(same, named)
+    }
+
     prove every earlier in lines[..done] {
       if is_rule(earlier) and before.follows(earlier) { @follows(earlier) }
     }
@@ -240,7 +245,7 @@ fn read_named_rule(text: Str, room_types: RoomTypes) -> NamedRule {
     fail Mistake { message: "a job can't be called \"{every_job}\"" }
   }
 
-  var words = Words(rest.trim_suffix("."))
+  var words = Words(source.as_seen(rest).trim_suffix("."))
   rule = read_rule(edit words, room_types)
   words.need_end()
   NamedRule { name: source.single_spaced(name), rule }

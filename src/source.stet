@@ -25,9 +25,20 @@ spec fn Line.is_in(self, raws: [List<u8>]) -> Bool {
 
 spec fn is_blank_or_comment(text: [u8]) -> Bool { text.size == 0 or text[0] == '#' }
 
+// The result starts with a character that can be seen, if there is one.
 fn trimmed(raw: [u8]) -> Text {
   decoded = raw.utf8_lossy()
-  unicode.trim(decoded)
+  (_, rest) = unicode.split_prefix_where(decoded, c => c.is_space() or is_unseen(c))
+  unicode.trim(rest)
+}
+
+// These include byte-order marks, direction marks and soft hyphens, which come with pasted text.
+// Some of them shape the letters around them, so a guest's or a job's name is printed with them.
+fn is_unseen(c: Char) -> Bool { unicode.is_default_ignorable(c) }
+
+// Returns the text as a reader takes it: only what can be seen, with single spaces between words.
+pub fn as_seen(text: Str) -> Text {
+  single_spaced(unicode.split_where(text, c => is_unseen(c)).join(""))
 }
 
 // Returns the lines that aren't blank or comments.
@@ -94,17 +105,20 @@ pub fn Problem.describe(self, file: Str) -> Text {
   "{heading}\n    {printf.replace_control_chars(single_spaced(@line.text))}"
 }
 
-pub fn single_spaced(text: Str) -> Text { unicode.words(text).join(" ") }
+pub fn single_spaced(text: Str) -> Text {
+  unicode.words(text).filter(word => word.chars.any(c => not is_unseen(c))).join(" ")
+}
 
-// Names with the same key are the same name, whatever their capitals and spacing.
-pub fn name_key(name: Str) -> Text { unicode.name_key(single_spaced(name)) }
+// Names with the same key are the same name, whatever their capitals, spacing and unseen
+// characters.
+pub fn name_key(name: Str) -> Text { unicode.name_key(as_seen(name)) }
 
 // Reads part of a line, a word at a time. A comma counts as a word, and keywords ignore capitals.
 pub type Words { all: List<Text>, at: Size = 0 }
 
 pub fn Words.new(text: Str) -> Words {
-  spaced = text.replace(",", " , ")
-  Words { all: unicode.words(spaced).map(word => "{word}") }
+  spaced = as_seen(text.replace(",", " , "))
+  Words { all: spaced.words().map(word => "{word}") }
 }
 
 pub fn Words.peek(self) -> Str? { try @all.get(@at) }

@@ -13,6 +13,7 @@ test "a problem shows its line, and can't send codes to the terminal" {
   expect problem.describe("rules") == "rules, line 3: found \u{fffd}\n    a \u{fffd}[2J"
 }
 
+expect single_spaced("\u{200e} Ada  Love\u{ad}lace ") == "Ada Love\u{ad}lace"
 expect name_key(" Change\u{a0} SHEETS") == name_key("change sheets")
 
 test "a phrase is taken whole or not at all" {
