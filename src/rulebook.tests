@@ -81,6 +81,17 @@ test "a line that can't be understood is reported" {
   expect problems_in("{hotel}{line}") == [(3, "{message}")]
 }
 
+test "a comment or a rule isn't taken for the name of a type" {
+  (line, message) = each(
+    ("rooms 303 are suites  # renovated", "a comment has to be on a line of its own"),
+    (
+      "Room carpets are vacuumed daily",
+      `expected a job, a colon and when it's due, as in "Change sheets: daily"`,
+    ),
+  )
+  expect problems_in("{hotel}{line}") == [(3, "{message}")]
+}
+
 test "every bad line is reported, in order" {
   found = problems_in(
     "Dust: often\n\n# fine\nrooms 1 are\nMop: daily\nAir: every 99999999999999999999 days"
