@@ -145,4 +145,28 @@ test "a rule with a word added, dropped or changed is refused, unless that makes
   }
 }
 
+test "any rule that has lost its colon is refused, even if it starts as a rooms line does" {
+  job = each("Towels", "Room checks are", "Room carpets are vacuumed", "rooms 401 are aired out")
+  for text, _ in readme_rules() {
+    for line in ["{job} {text}", "{job} {text.upper_ascii()}."] {
+      expect (line, problems_in("{hotel}{line}").map(problem => problem.0)) == (line, [3])
+    }
+  }
+}
+
+test "a comment at the end of any line is refused" {
+  comment = each(" # new", " #new", "# new", " #2 is new", " #")
+  lines: List<Text> = ["rooms 401 are suites", "rooms 401 are big lofts."]
+  for line in lines + readme_rules().keys().map(text => "Job: {text}") {
+    expect (line, problems_in("{hotel}{line}{comment}").map(problem => problem.0)) == (line, [3])
+  }
+}
+
+test "a type's name can have a rule's words, if it doesn't end as a rule does" {
+  name = each("weekly rentals", "long weekly lets", "late checkout", "day rooms", "rooms in town")
+  book = parse("{hotel}rooms #401 to #402 are {name}\nJob: daily in {name}")
+  expect book.find_room("#402") is some(room)
+    and book.jobs[0].rules[0].scope == :only([room.room_type])
+}
+
 expect problems_in("Dust: daily in suites") == [(1, `no rooms are declared as "suites"`)]
