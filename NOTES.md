@@ -24,6 +24,6 @@
 - Declining a job that no rule repeats is a mistake, and no job can be called "everything".
 - Two stays can't have one room on the same night, but a room can change hands within a day.
 - A stay can have no nights, and a guest can move on any day of it, even twice. Each room that they leave gets its checkout jobs. Even for no nights, a guest can't have a room in the middle of another guest's time there.
-- Every room and room type that's used has to be declared, anywhere in the rules file, and a room only once. A type's name can't contain a comma, a colon, "and", "are" or "except".
+- Every room and room type that's used has to be declared, anywhere in the rules file, and a room only once. A type's name can't contain a comma, a colon, `#`, "and", "are" or "except". Nor can it end as a rule does, like "vacuumed daily" or "aired weekly in suites", since that line is taken for a rule with no colon.
 - Leading zeros don't matter in a room's number, so 007 is room 7. A range may have letters around its numbers, as in `A1 to A20`.
 - Files have to be UTF-8, and a file's other mistakes are reported once it is. The stay file isn't read until the rules file has no mistakes, and double bookings are reported once its other mistakes are mended.

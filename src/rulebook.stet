@@ -178,18 +178,42 @@ data RoomsLine { ranges: List<Range>, type_name: Text }
 // Reads a line such as "rooms 101 to 110, 12A are standard rooms".
 fn read_rooms(text: Str) -> RoomsLine {
   var words = Words(text)
-  if not (words.eat("rooms") or words.eat("room")) {
-    fail Mistake {
-      message: `expected a job, a colon and when it's due, as in "Change sheets: daily"`,
-    }
-  }
+  if not (words.eat("rooms") or words.eat("room")) { fail missing_colon() }
 
   var ranges: List<Range> = [read_range(edit words)]
   while eat_separator(edit words) { ranges.push(read_range(edit words)) }
   words.need("are")
   type_name = read_type_name(edit words)
+  if type_name.has('#') {
+    fail Mistake { message: "a comment has to be on a line of its own" }
+  }
+
+  if ends_as_a_rule(type_name) { fail missing_colon() }
   words.need_end()
   RoomsLine { ranges, type_name }
+}
+
+fn missing_colon() -> Mistake {
+  Mistake { message: `expected a job, a colon and when it's due, as in "Change sheets: daily"` }
+}
+
+// "Room carpets are vacuumed daily" is meant as a rule, though it has the shape of a rooms line.
+fn ends_as_a_rule(type_name: Str) -> Bool {
+  var words = Words(type_name)
+  loop {
+    if words.eat("at checkout") or eat_interval(edit words) {
+      if words.peek() is none or words.next_is("in") { return true }
+    } else if not words.skip() {
+      return false
+    }
+  }
+}
+
+fn eat_interval(edit words: Words) -> Bool {
+  var ahead = copy words
+  _ = read_interval(edit ahead) catch _ { return false }
+  words = ahead
+  true
 }
 
 fn Hotel.add_rooms(edit self, rooms: RoomsLine, line: Int) {

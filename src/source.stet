@@ -142,6 +142,13 @@ pub fn Words.eat(edit self, phrase: Str) -> Bool {
   true
 }
 
+// Skips the next word, if there is one.
+pub fn Words.skip(edit self) -> Bool {
+  if @peek() is none { return false }
+  @at += 1
+  true
+}
+
 pub fn Words.expected(self, what: Str) -> Mistake {
   found = if @peek() is some(word) { ", but found \"{word}\"" } else { "" }
   Mistake { message: "expected {what}{found}" }
