@@ -194,6 +194,16 @@ test "characters that can't be seen change nothing, wherever they are in either 
   })
 }
 
+test "a line that follows a word processor's line break isn't lost" with scenarios {
+  rules = "rooms 1 to 2 are small\n# Linen\u{2028}Sheets: daily"
+  stays = "stay 2027-01-01 to 2027-01-02 in 1: Ada\u{2028}stay 2027-01-01 to 2027-01-02 in 2: Bo"
+  expect_list(rules, stays, """
+    Saturday 2027-01-02
+      1  [ ] Sheets  Ada: night 1
+      2  [ ] Sheets  Bo: night 1
+    """)
+}
+
 test "an empty hotel has no work" with scenarios { expect_list(usual_rules, "", "No work is due.") }
 
 test "a bad rule is reported with its line, and no list is printed" with scenarios {
