@@ -230,10 +230,13 @@ table Written | text: Str                 | is_bad: Bool {
   bad_range   | "rooms 9 to 1 are suites" | true
 }
 
-table Ending | text: Str {
-  lf         | "\n"
-  cr_lf      | "\r\n"
-  cr         | "\r"
+table Ending   | text: Str {
+  lf           | "\n"
+  cr_lf        | "\r\n"
+  cr           | "\r"
+  line         | "\u{2028}"
+  paragraph    | "\u{2029}"
+  vertical_tab | "\u{b}"
 }
 
 test "just the bad lines of any rules file are reported, in order and with their numbers" (

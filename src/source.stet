@@ -13,9 +13,15 @@ pub data Problem { line: Line, message: Text }
 pub data Problems { found: List<Problem> }
 
 // The file's lines as an editor shows them, including blank ones. They may end with LF, CR LF or
-// CR.
+// CR, or as a word processor ends them, with a line or paragraph separator or a vertical tab.
 spec fn raw_lines(bytes: [u8]) -> List<List<u8>> {
-  (bytes.strip_prefix("\u{feff}") else bytes).replace("\r\n", "\n").replace("\r", "\n").parts('\n')
+  (bytes.strip_prefix("\u{feff}") else bytes)
+    .replace("\r\n", "\n")
+    .replace("\r", "\n")
+    .replace("\u{2028}", "\n")
+    .replace("\u{2029}", "\n")
+    .replace("\u{b}", "\n")
+    .parts('\n')
 }
 
 // Whether the file has this text on the line with this number, counting from 1.
