@@ -26,4 +26,5 @@
 - A stay can have no nights, and a guest can move on any day of it, even twice. Each room that they leave gets its checkout jobs. Even for no nights, a guest can't have a room in the middle of another guest's time there.
 - Every room and room type that's used has to be declared, anywhere in the rules file, and a room only once. A type's name can't contain a comma, a colon, `#`, "and", "are" or "except". Nor can it end as a rule does, like "vacuumed daily" or "aired weekly in suites", since that line is taken for a rule with no colon.
 - Leading zeros don't matter in a room's number, so 007 is room 7. A range may have letters around its numbers, as in `A1 to A20`.
+- A line ends with LF, CR LF or CR, or with a word processor's line break: U+2028, U+2029 or a vertical tab.
 - Files have to be UTF-8, and a file's other mistakes are reported once it is. The stay file isn't read until the rules file has no mistakes, and double bookings are reported once its other mistakes are mended.

@@ -68,7 +68,12 @@ pub fn lines(bytes: [u8]) -> List<Line> {
     }
   }
 
-  body = (bytes.strip_prefix("\u{feff}") else bytes).replace("\r\n", "\n").replace("\r", "\n")
+  body = (bytes.strip_prefix("\u{feff}") else bytes)
+    .replace("\r\n", "\n")
+    .replace("\r", "\n")
+    .replace("\u{2028}", "\n")
+    .replace("\u{2029}", "\n")
+    .replace("\u{b}", "\n")
   var kept = List<Line>(), problems = List<Problem>(), number = 0
   for raw in body.split('\n') {
     invariant 0 <= number <= raws.size and _rest.remaining() == raws[number..]
