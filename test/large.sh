@@ -1,5 +1,5 @@
 #!/bin/sh
-# Runs the built program, $PROGRAM, on a year of a 1,000-room hotel, and on the longest stay there is.
+# Runs the built program, $PROGRAM, on a year of a 1,000-room hotel, and on the longest stays.
 set -eu
 
 cat > rules <<'END'
@@ -34,3 +34,16 @@ echo 'stay 0000-01-01 to 9999-12-31 in 901: Methuselah' > stays
 expect_count 1 'Friday 9999-12-31'
 expect_count 1 'Methuselah: night 3652424'
 expect_count 1 'Methuselah: checkout'
+
+# Residents with no end in sight get a far-off checkout, which mustn't hold up today's list.
+awk 'BEGIN {
+  for (room = 1; room <= 1000; room++) {
+    printf "stay 2027-01-01 to 9999-12-31 in %d: Resident\n", room
+    printf "  declined 2027-01-04: Change the sheets\n"
+  }
+}' > stays
+timeout 20 "$PROGRAM" rules stays --from 2027-01-04 --to 2027-01-05 > list ||
+  { echo "two days' lists failed, or took over 20 s"; exit 1; }
+expect_count 1000 '[-] Change the sheets'
+expect_count 1000 '[ ] Change the sheets'
+expect_count 200 '[ ] Replace towels'
