@@ -10,6 +10,7 @@ import ./source { Problems }
 import ./stay_file
 import ./stays { Day }
 import ./warnings
+import ./work
 
 // Lists the housekeeping work that's due in each room on each day.
 data Options {
@@ -81,6 +82,11 @@ fn run(options: Options) {
         io.printed() == day_list.printout(day_list.listed_days(by_day), by_day)
       }
     }
+  }
+
+  // No day after those is worked out, so a far-off checkout costs nothing.
+  claim before work.conditions_on(_, _, day) {
+    if options.period().last is some(last) { day <= last }
   }
 
   rules_bytes = read(options.rules)

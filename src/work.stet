@@ -9,7 +9,7 @@ pub type Reason = repeat | catch_up | declined | checkout | move_out
 // `leg` is the part of the stay whose room the work is in.
 pub data Task { day: Day, leg: Size, reason: Reason }
 
-fn conditions_on(stay: Stay, job: Job, day: Day) -> Conditions {
+pub fn conditions_on(stay: Stay, job: Job, day: Day) -> Conditions {
   require stay.arrival() <= day <= stay.departure()
 
   // A day follows the rules for the room that the guest has then, and their declines of this job.
