@@ -24,6 +24,12 @@ pub fn Period.has(self, day: Day) -> Bool {
   @touches(day, day)
 }
 
+// Returns the last day of the stay that has to be worked out, which may be long before its
+// checkout.
+pub fn Period.last_day_of(self, stay: Stay) -> Day {
+  min(@last else stay.departure(), stay.departure())
+}
+
 pub type Item { stay: read Stay, job: read Job, task: Task } where task.leg < stay.legs.size
 
 fn Item.room(self) -> read Room { @stay.legs[@task.leg].room }
@@ -92,10 +98,11 @@ pub fn gather(jobs: [Job], stays: [Stay], period: Period) -> ByDay {
 
 fn add_work(edit by_day: ByDay, stay: Stay, job: Job, period: Period) {
   from stay, job
+  require period.touches(stay.arrival(), stay.departure())
   claim has_work(by_day, stay, job, period)
   claim every day, items in old by_day { by_day.get(day) is some(now) and items.is_prefix_of(now) }
 
-  tasks = work.all_tasks(stay, job)
+  tasks = work.tasks_until(stay, job, period.last_day_of(stay))
   for done, task in tasks {
     invariant every earlier in tasks[..done] {
       if period.includes(earlier.day) { has_task(by_day, stay, job, earlier) }

@@ -53,6 +53,24 @@ pub fn statuses(days: [Conditions]) -> List<Status> {
   found
 }
 
+// A day's status depends on nothing after it.
+pub proof fn same_days_have_the_same_statuses(
+  short: [Status],
+  short_days: [Conditions],
+  long: [Status],
+  long_days: [Conditions],
+  count: Int,
+) {
+  require is_schedule(short, short_days), is_schedule(long, long_days)
+  require 0 <= count <= short_days.size <= long_days.size
+  require every night in 0..count { short_days[night] == long_days[night] }
+  claim short[..count] == long[..count]
+
+  if count > 0 {
+    same_days_have_the_same_statuses(short, short_days, long, long_days, count - 1)
+  }
+}
+
 // The rest of this file says what that means for a guest.
 
 pub proof fn a_declined_job_is_due_the_next_day(found: [Status], days: [Conditions], night: Int) {

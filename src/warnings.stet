@@ -13,7 +13,7 @@ pub fn idle_declines(file: StayFile, jobs: [Job], period: Period) -> List<Proble
   for (stay_at, job_id), declines in listed.group_by(decline => (decline.stay, decline.job)) {
     stay = file.stays[stay_at]
     job = jobs[job_id]
-    statuses = work.statuses(stay, job)
+    statuses = work.statuses_until(stay, job, period.last_day_of(stay))
     for decline in declines {
       if statuses[decline.day - stay.arrival()] is :not_due {
         message = "warning: \"{job.name}\" isn't due that day, so this changes nothing"

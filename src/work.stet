@@ -32,18 +32,40 @@ pub fn conditions_on(stay: Stay, job: Job, day: Day) -> Conditions {
   }
 }
 
-fn conditions(stay: Stay, job: Job) -> List<Conditions> {
-  claim result.size == stay.nights() + 1
+fn conditions(stay: Stay, job: Job, last: Day) -> List<Conditions> {
+  require stay.arrival() <= last <= stay.departure()
+  claim result.size == last - stay.arrival() + 1
   claim every night, today in result { today == conditions_on(stay, job, stay.arrival() + night) }
 
-  List.filled_by(stay.nights() + 1, night => conditions_on(stay, job, stay.arrival() + night))
+  days = last - stay.arrival() + 1
+  List.filled_by(days, night => conditions_on(stay, job, stay.arrival() + night))
 }
 
-// Returns the job's status on each day from arrival to checkout.
-pub fn statuses(stay: Stay, job: Job) -> List<Status> {
-  claim schedule.is_schedule(result, conditions(stay, job))
+// Returns the job's status on each day from arrival to `last`.
+pub fn statuses_until(stay: Stay, job: Job, last: Day) -> List<Status> {
+  require stay.arrival() <= last <= stay.departure()
+  claim schedule.is_schedule(result, conditions(stay, job, last))
 
-  schedule.statuses(conditions(stay, job))
+  schedule.statuses(conditions(stay, job, last))
+}
+
+// The job's status on each day from arrival to checkout.
+spec fn statuses(stay: Stay, job: Job) -> List<Status> {
+  statuses_until(stay, job, stay.departure())
+}
+
+// Stopping before checkout doesn't change the days up to there.
+proof fn later_days_change_nothing(stay: Stay, job: Job, last: Day) {
+  require stay.arrival() <= last <= stay.departure()
+  claim statuses_until(stay, job, last).is_prefix_of(statuses(stay, job))
+
+  schedule.same_days_have_the_same_statuses(
+    statuses_until(stay, job, last),
+    conditions(stay, job, last),
+    statuses(stay, job),
+    conditions(stay, job, stay.departure()),
+    last - stay.arrival() + 1,
+  )
 }
 
 // Among rooms that have the same rules for a job, it makes no difference where or when a guest
@@ -60,7 +82,7 @@ pub proof fn a_move_keeps_the_schedule(moved: Stay, settled: Stay, job: Job) {
 
   claim statuses(moved, job) == statuses(settled, job)
 
-  prove conditions(moved, job) == conditions(settled, job)
+  prove conditions(moved, job, moved.departure()) == conditions(settled, job, moved.departure())
 }
 
 // Whether the task is one of the repeats in this schedule, in the room that the guest has that day.
@@ -91,16 +113,22 @@ pub spec fn is_due(task: Task, stay: Stay, job: Job) -> Bool {
   is_repeat(task, stay, statuses(stay, job)) or is_checkout(task, stay, job)
 }
 
-// Returns all the work that the job calls for in the stay.
-pub fn all_tasks(stay: Stay, job: Job) -> List<Task> {
-  claim every task: Task { result.has(task) == is_due(task, stay, job) }
+// Returns all the work that the job calls for in the stay, from arrival to `last`.
+pub fn tasks_until(stay: Stay, job: Job, last: Day) -> List<Task> {
+  require stay.arrival() <= last <= stay.departure()
+  claim every task: Task {
+    result.has(task) == (is_due(task, stay, job) and task.day <= last)
+  }
 
-  repeats(stay, job) + checkouts(stay, job)
+  proof later_days_change_nothing(stay, job, last)
+  repeats(stay, job, last) + checkouts(stay, job).filter(task => task.day <= last)
 }
 
-fn repeats(stay: Stay, job: Job) -> List<Task> {
+fn repeats(stay: Stay, job: Job, last: Day) -> List<Task> {
+  require stay.arrival() <= last <= stay.departure()
+
   // There's a task for just the days when the job is due, in the room that the guest has then.
-  claim every night, status in statuses(stay, job) {
+  claim every night, status in statuses_until(stay, job, last) {
     (status is not :not_due) == result.any(task => task.day == stay.arrival() + night)
   }
 
@@ -110,10 +138,10 @@ fn repeats(stay: Stay, job: Job) -> List<Task> {
   }
 
   claim every task: Task {
-    result.has(task) == is_repeat(task, stay, statuses(stay, job))
+    result.has(task) == is_repeat(task, stay, statuses_until(stay, job, last))
   }
 
-  found = statuses(stay, job)
+  found = statuses_until(stay, job, last)
   var tasks = List<Task>()
   for night, status in found {
     invariant every earlier in 0..night {
