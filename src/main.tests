@@ -129,6 +129,25 @@ test "declining a job that isn't due changes nothing, and gets a warning if that
   })
 }
 
+test "a warning doesn't deny a checkout job that's on the list" with scenarios {
+  rules = "{usual_rules}\nChange the sheets: at checkout"
+  stays = "stay 2027-01-01 to 2027-01-03 in 101: Ada\ndeclined 2027-01-03: Change the sheets"
+  stdout = """
+    Sunday 2027-01-03
+      101  [ ] Change the sheets  Ada: checkout
+      101  [ ] Full cleaning      Ada: checkout
+
+    """
+  stderr = """
+    stays, line 2: warning: "Change the sheets" is a checkout job that day, so this changes nothing
+        declined 2027-01-03: Change the sheets
+
+    """
+  with_files(rules, stays, () => {
+    expect run_command("rules stays") == CommandResult { stdout, stderr }
+  })
+}
+
 // Joining two files can leave a byte-order mark inside one, and pasting leaves direction marks.
 test "names that look the same are one job, one type or one room" with scenarios {
   rules = """
