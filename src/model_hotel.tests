@@ -233,7 +233,7 @@ pub fn Hotel.lists(self, order: [Int], first: Int, last: Int) -> List<Text> {
 }
 
 // Returns the warning for each line that declines a job by name, on one of these days, when the
-// guest had no such job to decline.
+// guest had no such job to decline. It only says that a job isn't due if the lists agree.
 pub fn Hotel.warnings(self, order: [Int], first: Int, last: Int) -> Text {
   var text = "", line_number = 0
   for guest in order {
@@ -241,14 +241,12 @@ pub fn Hotel.warnings(self, order: [Int], first: Int, last: Int) -> Text {
     for event in @guests[guest].events {
       line_number += 1
       (day, chore) = event.named_decline else continue
-      was_due = @entries.any(entry => {
-        entry.day == day
-          and entry.chore == chore
-          and entry.notes.any(note => note.guest == guest and note.why.ends_with("declined"))
-      })
-
-      if was_due or day < first or day > last { continue }
-      text.add("stays, line {line_number}: warning: \"{chore.name}\" isn't due that day, ")
+      notes = @entries
+        .filter(entry => entry.day == day and entry.chore == chore)
+        .flat_map(entry => entry.notes.filter(note => note.guest == guest))
+      if notes.any(note => note.why.ends_with("declined")) or day < first or day > last { continue }
+      why = if notes.is_empty() { "isn't due" } else { "is a checkout job" }
+      text.add("stays, line {line_number}: warning: \"{chore.name}\" {why} that day, ")
       text.add("so this changes nothing\n    {event.line}\n")
     }
   }
