@@ -20,7 +20,7 @@
 - Rooms are listed by number, and a room's jobs in the order of their first rules. Guests who share a line are in the stay file's order, which needn't be the order of their dates.
 - A job that's declined on the day of checkout isn't due again.
 - A job that's due for two reasons is marked as declined only if it was declined for both, so a checkout job is still done.
-- Declining a job that isn't due changes nothing. If the line names the job and that day is listed, it gets a warning on standard error, and the lists are still printed.
+- Declining a job that isn't due, or is due only as a checkout job, changes nothing. If the line names the job and that day is among those asked for, it gets a warning on standard error that says which, and the lists are still printed.
 - Declining a job that no rule repeats is a mistake, and no job can be called "everything".
 - Two stays can't have one room on the same night, but a room can change hands within a day.
 - A stay can have no nights, and a guest can move on any day of it, even twice. Each room that they leave gets its checkout jobs. Even for no nights, a guest can't have a room in the middle of another guest's time there.

@@ -16,7 +16,9 @@ pub fn idle_declines(file: StayFile, jobs: [Job], period: Period) -> List<Proble
     statuses = work.statuses_until(stay, job, period.last_day_of(stay))
     for decline in declines {
       if statuses[decline.day - stay.arrival()] is :not_due {
-        message = "warning: \"{job.name}\" isn't due that day, so this changes nothing"
+        is_at_checkout = work.checkouts(stay, job).any(task => task.day == decline.day)
+        why = if is_at_checkout { "is a checkout job" } else { "isn't due" }
+        message = "warning: \"{job.name}\" {why} that day, so this changes nothing"
         found.push(Problem { line: decline.line, message })
       }
     }

@@ -169,7 +169,7 @@ fn repeats(stay: Stay, job: Job, last: Day) -> List<Task> {
 }
 
 // A room that's left in a move needs its checkout jobs too, before another guest can have it.
-fn checkouts(stay: Stay, job: Job) -> List<Task> {
+pub fn checkouts(stay: Stay, job: Job) -> List<Task> {
   claim every at, leg in stay.legs {
     job.has_checkout_rule(leg.room.room_type) == result.any(task => task.leg == at)
   }
