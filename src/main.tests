@@ -223,6 +223,78 @@ test "a line that follows a word processor's line break isn't lost" with scenari
     """)
 }
 
+const ada_in_303 = "stay 2027-01-04 to 2027-01-07 in 303: Ada\n"
+
+fn expect_refusal(rules: Str, stays: Str, message: Str) {
+  with_files(rules, stays, () => {
+    expect run_command("rules stays") == CommandResult { exit_code: 1, stderr: "{message}\n" }
+  })
+}
+
+test "a mistyped room type is refused if the file lists its types" with scenarios {
+  rules = """
+    types are standard rooms, suites
+    rooms 101 to 110 are standard rooms
+    rooms 301, 302 are suites
+    room 303 are suite
+    Replace towels: daily in suites
+    """
+  expect_refusal(rules, ada_in_303, """
+    rules, line 4: "suite" isn't among the types on line 1
+        room 303 are suite
+    """)
+}
+
+test "a rule that reads as a rooms line is refused if the file lists its types" with scenarios {
+  rules = """
+    rooms 301 to 303 are suites
+    Room carpets are vacuumed on Mondays
+    Replace towels: daily in suites
+    types are suites
+    """
+  expect_refusal(rules, ada_in_303, """
+    rules, line 2: "vacuumed on mondays" isn't among the types on line 4
+        Room carpets are vacuumed on Mondays
+    """)
+}
+
+test "with no list of types, a type that no rule names gets a warning" with scenarios {
+  rules = """
+    rooms 301, 302 are suites
+    room 303 are suite
+    Replace towels: daily in suites
+    Change the sheets: every third night
+    """
+  stdout = "Thursday 2027-01-07\n  303  [ ] Change the sheets  Ada: night 3\n"
+  stderr = """
+    rules, line 2: warning: no rule names the type "suite"; a "types are" line would check the names
+        room 303 are suite
+
+    """
+  with_files(rules, ada_in_303, () => {
+    expect run_command("rules stays") == CommandResult { stdout, stderr }
+  })
+}
+
+test "a listed type needs neither rooms nor a rule" with scenarios {
+  rules = """
+    rooms 101 to 110 are standard rooms
+    rooms 301 to 303 are suites
+    Types are Standard Rooms, SUITES and lofts
+    Replace towels: every 1 night in suites
+    Full cleaning: at checkout
+    """
+  stdout = """
+    Tuesday 2027-01-05
+      101  [ ] Full cleaning   Bob: checkout
+      303  [ ] Replace towels  Ada: night 1
+
+    """
+  with_files(rules, "{ada_in_303}stay 2027-01-04 to 2027-01-05 in 101: Bob", () => {
+    expect run_command("rules stays --on 2027-01-05") == CommandResult { stdout }
+  })
+}
+
 test "an empty hotel has no work" with scenarios { expect_list(usual_rules, "", "No work is due.") }
 
 test "a bad rule is reported with its line, and no list is printed" with scenarios {
