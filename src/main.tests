@@ -2,7 +2,7 @@
 import random
 import sim
 import server/scenarios { CommandResult, run_command, start_command, write_file }
-import ./model_hotel { Hotel, Place, Policy, Step, Where, date }
+import ./model_hotel { Hotel, Kind, Kinds, Place, Policy, Step, Where, date }
 
 const usual_rules = """
   rooms 9 to 110 are standard rooms
@@ -292,6 +292,52 @@ test "a listed type needs neither rooms nor a rule" with scenarios {
     """
   with_files(rules, "{ada_in_303}stay 2027-01-04 to 2027-01-05 in 101: Bob", () => {
     expect run_command("rules stays --on 2027-01-05") == CommandResult { stdout }
+  })
+}
+
+// A line of a rules file that has types in it.
+type Mention = types(Kinds) | room(Kind) | rule_in(Kind) | rule_except_in(Kind)
+type Mentions = List<Mention> where it.size <= 6
+
+fn Mention.line(self, number: Int) -> Text {
+  match self {
+    :types(kinds) => "types are {kinds.map(kind => "{kind.name}").join(" and ")}"
+    :room(kind) => "room {number} are {kind.name}"
+    :rule_in(kind) => "Dust: daily in {kind.name}"
+    :rule_except_in(kind) => "Mop: at checkout except in {kind.name}"
+  }
+}
+
+test "each type is checked against the list, or is named by a rule, or gets one warning" (
+  mentions: Mentions,
+) with scenarios {
+  list_at = mentions.find_where(mention => mention is :types(_))
+  allowed = Kind.all.filter(kind => {
+    if list_at is some(at) and mentions[at] is :types(listed) { listed.has(kind) } else { true }
+  })
+
+  var rules = "", mistakes = List<Text>(), warned = List<Text>()
+  for at, mention in mentions {
+    rules.add("{mention.line(at)}\n")
+    is_mistake = match mention {
+      :types(_) => list_at != at
+      :room(kind) => not allowed.has(kind)
+      :rule_in(kind) | :rule_except_in(kind) =>
+        not (allowed.has(kind) and mentions.has(:room(kind)))
+    }
+
+    if is_mistake { mistakes.push("rules, line {at + 1}") }
+    if list_at is none and mention is :room(kind) and mentions.find(mention) == at {
+      is_named = mentions.has(:rule_in(kind)) or mentions.has(:rule_except_in(kind))
+      if not is_named { warned.push("rules, line {at + 1}") }
+    }
+  }
+
+  with_files(rules, "", () => {
+    outcome = run_command("rules stays")
+    headings = outcome.stderr.lines().filter(line => not line.starts_with(" "))
+    expect (outcome.exit_code, outcome.stdout, headings.map(line => "{line.cut(':').0}"))
+      == if mistakes.is_empty() { (0, "No work is due.\n", warned) } else { (1, "", mistakes) }
   })
 }
 
