@@ -5,7 +5,6 @@
 - **Is repeating work due on the day of checkout?** We say yes, since the spec makes no exception, and a declined job "comes due again the next day". A rule can opt out with `except at checkout`.
 - **What is "the same schedule" after a move to a room with other rules?** The guest keeps the count of nights since the job was last done, or since arrival, and the new room's rule is applied to that count. If the count has already reached it, the job is due on the day of the move. So a suite's job for every third night falls on nights 4, 7 and 10 for a guest who moves into a suite on night 4. The alternative is nights 6 and 9, as if they'd always been there.
 - **Does a declined job follow the guest to a room where no rule calls for it?** We say no: a job for suites isn't listed in a standard room. It's still owed if the guest moves on to a room that has it.
-- **Should a room type be checked against a list?** Any name makes a type, so `room 303 are suite` is accepted, and 303 then silently gets no rule for `suites`. And `Room carpets are vacuumed on Mondays` declares a room, and isn't reported. A line that lists the hotel's types would catch both, but every rules file would need one.
 - **Are names that differ only a little the same?** We say no for `guest's` and `guest’s`, and for Turkish capitals, as in `değişim` and `DEĞİŞİM`. Two rules spelled that way make two jobs. Joining them would also join names that differ only in i and ı.
 - **What does `every first night` mean?** We read it as every night. A housekeeper may mean once in each stay, which no rule can say, so it could be refused instead.
 - **Can a stay have no checkout date yet?** We say no. A far-off date works with `--on` or `--to`, but without either, every day up to it is listed, which can use up the memory.
@@ -20,6 +19,7 @@
 5. Every room that a guest leaves gets its checkout jobs that day, and nobody can decline them.
 6. A job is listed at most once for a room on a day, however many rules call for it.
 7. If a rule can't be understood, it's reported with its line, and no list is printed.
+8. In a file that lists its types, no room has a type outside that list.
 
 ## Other rules that a user would notice
 - Days with no work are left out. If none has any, the program prints "No work is due."
@@ -31,6 +31,8 @@
 - Two stays can't have one room on the same night, but a room can change hands within a day.
 - A stay can have no nights, and a guest can move on any day of it, even twice. Each room that they leave gets its checkout jobs.
 - Every room and room type that's used has to be declared, anywhere in the rules file, and a room only once. A type's name can't contain a comma, a colon, `#`, "and", "are" or "except". Nor can it end as a rule does, like "vacuumed daily" or "aired weekly in suites", since that line is taken for a rule with no colon.
+- The names on a `types are` line are separated as they are after `in`, and follow the rules for a type's name. A listed type needn't have rooms, but a rule can't name a type that has none. A second such line is a mistake, and rooms aren't checked against a list that can't be understood.
+- With no `types are` line, a type that's named neither after `in` nor after `except in` gets one warning, with its first `rooms` line. These come once the rules file is accepted, whichever days are asked for, and even if the stay file is refused.
 - Leading zeros don't matter in a room's number, so 007 is room 7. A range may have letters around its numbers, as in `A1 to A20`, but only a name's first number counts up, so `2-1 to 2-9` is refused.
 - A line ends with LF, CR LF or CR, or with a word processor's line break: U+2028, U+2029 or a vertical tab.
 - Files have to be UTF-8, and a file's other mistakes are reported once it is. The stay file isn't read until the rules file has no mistakes, and double bookings are reported once its other mistakes are mended. The moves and declines below a bad stay line, or below a line that starts with an unknown word, aren't checked until that's mended, and a bad move can make the next one look wrong.

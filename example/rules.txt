@@ -1,3 +1,4 @@
+types are standard rooms and suites
 rooms 101 to 120, 201 to 220 are standard rooms
 rooms 301, 302 are suites
 

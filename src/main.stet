@@ -91,6 +91,10 @@ fn run(options: Options) {
 
   rules_bytes = read(options.rules)
   book = rulebook.parse(rules_bytes) catch e { fail rejection(options.rules, e) }
+  for warning in warnings.unnamed_types(book) {
+    io.print_error(warning.describe(options.rules.text()))
+  }
+
   stays_bytes = read(options.stays)
   guests = stay_file.parse(stays_bytes, book) catch e { fail rejection(options.stays, e) }
 

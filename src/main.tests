@@ -5,6 +5,7 @@ import server/scenarios { CommandResult, run_command, start_command, write_file 
 import ./model_hotel { Hotel, Kind, Kinds, Place, Policy, Step, Where, date }
 
 const usual_rules = """
+  types are standard rooms and suites
   rooms 9 to 110 are standard rooms
   rooms 301, 302 are suites
   Change the sheets: every third night
@@ -64,7 +65,13 @@ test "a decline shifts the work, a move takes it along and a new guest starts af
 
 test "a job that's due for several reasons is listed once, and a decline doesn't excuse it"
     with scenarios {
-  rules = "rooms 9 to 10 are small\nSheets: daily\nSheets: every 1 night\nSheets: at checkout"
+  rules = """
+    types are small
+    rooms 9 to 10 are small
+    Sheets: daily
+    Sheets: every 1 night
+    Sheets: at checkout
+    """
   stays = """
     stay 2028-02-28 to 2028-02-29 in 10: Ada
     stay 2028-02-28 to 2028-03-01 in 9: Bo
@@ -214,7 +221,7 @@ test "characters that can't be seen change nothing, wherever they are in either 
 }
 
 test "a line that follows a word processor's line break isn't lost" with scenarios {
-  rules = "rooms 1 to 2 are small\n# Linen\u{2028}Sheets: daily"
+  rules = "types are small\nrooms 1 to 2 are small\n# Linen\u{2028}Sheets: daily"
   stays = "stay 2027-01-01 to 2027-01-02 in 1: Ada\u{2028}stay 2027-01-01 to 2027-01-02 in 2: Bo"
   expect_list(rules, stays, """
     Saturday 2027-01-02
@@ -345,7 +352,7 @@ test "an empty hotel has no work" with scenarios { expect_list(usual_rules, "", 
 
 test "a bad rule is reported with its line, and no list is printed" with scenarios {
   stderr = """
-    rules, line 6: expected a number of nights, from 1 up, but found "thrid"
+    rules, line 7: expected a number of nights, from 1 up, but found "thrid"
         Dust: every thrid night
 
     """
@@ -385,7 +392,7 @@ test "just the bad lines of any rules file are reported, in order and with their
     if line.is_bad { expected.append(["rules, line {at + 1}", "    {line.text}"]) }
   }
 
-  with_files("{rules}rooms 301 are suites", "", () => {
+  with_files("{rules}rooms 301 are suites\ntypes are suites", "", () => {
     outcome = run_command("rules stays")
     reported = outcome.stderr.lines().map(line => {
       if line.starts_with(" ") { "{line}" } else { "{line.cut(':').0}" }

@@ -13,7 +13,13 @@ pub table Place | number: Int | kind: Kind {
   upper_suite   | 200         | :suites
 }
 
-const rooms_lines = "rooms 9 to 10 are singles\nrooms 30, 200 are suites\nroom 41 are lofts\n"
+const rooms_lines = """
+  types are singles, suites and lofts
+  rooms 9 to 10 are singles
+  rooms 30, 200 are suites
+  room 41 are lofts
+
+  """
 
 pub type Chore = sheets | towels
 pub type Nights = Int where 1 <= it <= 4

@@ -5,7 +5,18 @@ import ./source { Line, Mistake, Problem, Problems, Words, is_reported }
 
 type RoomTypes = Map<Text, RoomType>  // by name key
 
-data Hotel { room_types: RoomTypes = Map(), directory: Directory = Directory() }
+// What the file's "types are" line allows, by name key.
+data TypeList { names: Set<Text>, line: Int }
+
+// A type that has rooms, with the first line that gives it any.
+pub data DeclaredType { id: RoomType, name: Text, line: Line }
+
+data Hotel {
+  type_list: TypeList?,
+  room_types: RoomTypes = Map(),
+  declared_types: List<DeclaredType> = [],
+  directory: Directory = Directory(),
+}
 
 pub type Rulebook {
   pub readonly jobs: List<Job> = [],  // in the order of their first rules
@@ -21,9 +32,15 @@ pub type Rulebook {
 // In the stay file, this stands for all the repeating jobs.
 pub const every_job = "everything"
 
-// Whether the hotel has all the rooms that this line declares, with their type.
+// Whether this line is the hotel's list of types, or else the hotel has all the rooms that the line
+// declares, with their type.
 spec fn Hotel.follows(self, line: Line) -> Bool {
+  if is_type_list(line) { return @type_list is some(list) and list.comes_from(line) }
   read_rooms(line.text) returns rooms and @has_rooms(rooms, line.number)
+}
+
+spec fn TypeList.comes_from(self, line: Line) -> Bool {
+  @line == line.number and read_type_list(line.text) returns names and identical(@names, names)
 }
 
 spec fn Hotel.has_rooms(self, rooms: RoomsLine, line: Int) -> Bool {
@@ -99,6 +116,11 @@ pub fn parse(bytes: [u8]) -> Rulebook {
 
 fn is_rule(line: Line) -> Bool { line.text.has(':') }
 
+fn is_type_list(line: Line) -> Bool {
+  var words = Words(line.text)
+  not is_rule(line) and words.eat("types are")
+}
+
 fn read_hotel(lines: [Line]) -> (Hotel, List<Problem>) {
   claim every line in lines {
     is_rule(line) or result.0.follows(line) or is_reported(line, result.1)
@@ -106,15 +128,29 @@ fn read_hotel(lines: [Line]) -> (Hotel, List<Problem>) {
 
   claim every problem in result.1 { lines.has(problem.line) and not is_rule(problem.line) }
 
-  var hotel = Hotel {}, problems = List<Problem>()
+  // The list is read first, since it holds for the rooms above it too.
+  (type_list, list_problems) = find_type_list(lines)
+  var hotel = Hotel { type_list }, problems = list_problems
   for line in lines {
-    if is_rule(line) { continue }
-    hotel.add_rooms(read_rooms(line.text), line.number) catch mistake {
+    if is_rule(line) or is_type_list(line) { continue }
+    hotel.add_rooms(read_rooms(line.text), line) catch mistake {
       problems.push(Problem { line, message: mistake.message })
     }
   }
 
   (hotel, problems)
+}
+
+fn find_type_list(lines: [Line]) -> (TypeList?, List<Problem>) {
+  found = lines.filter(line => is_type_list(line))
+  first = found.first() else return (none, [])
+  repeated = "the types are already listed on line {first.number}"
+  problems = found[1..].map(line => Problem { line, message: repeated })
+  names = read_type_list(first.text) catch mistake {
+    return (none, problems + [Problem { line: first, message: mistake.message }])
+  }
+
+  (TypeList { names, line: first.number }, problems)
 }
 
 fn Rulebook.add_rules(edit self, lines: [Line]) -> List<Problem> {
@@ -173,6 +209,22 @@ pub fn Rulebook.find_job(self, name: Str) -> read Job? {
   @jobs[try @job_ids.get(source.name_key(name))]
 }
 
+// Returns the types whose names were taken on trust, which is all of them if the file has no list.
+pub fn Rulebook.unchecked_types(self) -> [DeclaredType] {
+  if @hotel.type_list is none { @hotel.declared_types } else { [] }
+}
+
+// Reads a line such as "types are standard rooms, suites and lofts".
+fn read_type_list(text: Str) -> Set<Text> {
+  var words = Words(text)
+  words.need("types")
+  words.need("are")
+  var names: List<Text> = [read_new_type_name(edit words)]
+  while eat_separator(edit words) { names.push(read_new_type_name(edit words)) }
+  words.need_end()
+  Set.of(names)
+}
+
 data RoomsLine { ranges: List<Range>, type_name: Text }
 
 // Reads a line such as "rooms 101 to 110, 12A are standard rooms".
@@ -183,14 +235,20 @@ fn read_rooms(text: Str) -> RoomsLine {
   var ranges: List<Range> = [read_range(edit words)]
   while eat_separator(edit words) { ranges.push(read_range(edit words)) }
   words.need("are")
-  type_name = read_type_name(edit words)
-  if type_name.has('#') {
+  type_name = read_new_type_name(edit words)
+  words.need_end()
+  RoomsLine { ranges, type_name }
+}
+
+// Reads a name that's being given to a type.
+fn read_new_type_name(edit words: Words) -> Text {
+  name = read_type_name(edit words)
+  if name.has('#') {
     fail Mistake { message: "a comment has to be on a line of its own" }
   }
 
-  if ends_as_a_rule(type_name) { fail missing_colon() }
-  words.need_end()
-  RoomsLine { ranges, type_name }
+  if ends_as_a_rule(name) { fail missing_colon() }
+  name
 }
 
 fn missing_colon() -> Mistake {
@@ -216,17 +274,27 @@ fn eat_interval(edit words: Words) -> Bool {
   true
 }
 
-fn Hotel.add_rooms(edit self, rooms: RoomsLine, line: Int) {
-  claim if succeeds { @has_rooms(rooms, line) }
+fn Hotel.add_rooms(edit self, rooms: RoomsLine, line: Line) {
+  claim if succeeds { @has_rooms(rooms, line.number) }
+  claim identical(@type_list, old @type_list)
   claim every name, room_type in old @room_types { @room_types.get(name) == room_type }
   claim every known: Declaration {
     if (old @directory).has(known) { @directory.has(known) }
   }
 
+  name = rooms.type_name
+  if @type_list is some(list) and not list.names.has(name) {
+    fail Mistake { message: "\"{name}\" isn't among the types on line {list.line}" }
+  }
+
   next_type = @room_types.size
-  room_type = @room_types.get_or_insert(rooms.type_name, next_type)
+  room_type = @room_types.get_or_insert(name, next_type)
+  if room_type == next_type {
+    @declared_types.push(DeclaredType { id: room_type, name, line })
+  }
+
   for range in rooms.ranges {
-    @directory.add(Declaration { rooms: range, room_type, line }) catch earlier {
+    @directory.add(Declaration { rooms: range, room_type, line: line.number }) catch earlier {
       fail Mistake { message: "a room here is already declared on line {earlier.line}" }
     }
   }

@@ -77,6 +77,9 @@ test "a line that can't be understood is reported" {
     ("rooms 401 are bed and breakfast", `expected nothing more, but found "and"`),
     ("rooms 410 to 401 are lofts", "can't count up from 410 to 401"),
     ("rooms 110 to 120 are lofts", "a room here is already declared on line 1"),
+    ("types are", "expected a type of room"),
+    ("types are suites and", "expected a type of room"),
+    ("types are suites except lofts", `expected nothing more, but found "except"`),
   )
   expect problems_in("{hotel}{line}") == [(3, "{message}")]
 }
@@ -90,6 +93,22 @@ test "a comment or a rule isn't taken for the name of a type" {
     ),
   )
   expect problems_in("{hotel}{line}") == [(3, "{message}")]
+}
+
+test "the types are listed as they are after `in`, and only once" {
+  types = "TYPES are  lofts{each(",", " and", ", and")} Standard Rooms, suites."
+  expect problems_in("{hotel}{types}") == []
+  expect problems_in("{hotel}{types}\n{types}") == [(4, "the types are already listed on line 3")]
+  expect problems_in("{hotel}types are\n{types}").map(problem => problem.0) == [3, 4]
+}
+
+test "a rule can't name a listed type that has no rooms" {
+  expect problems_in("types are lofts\nDust: daily in lofts")
+    == [(2, `no rooms are declared as "lofts"`)]
+}
+
+test "a line with a colon is a rule, even if it starts as a list of types does" {
+  expect parse("{hotel}Types are checked: daily").jobs[0].name == "Types are checked"
 }
 
 test "every bad line is reported, in order" {
@@ -146,7 +165,13 @@ test "a rule with a word added, dropped or changed is refused, unless that makes
 }
 
 test "any rule that has lost its colon is refused, even if it starts as a rooms line does" {
-  job = each("Towels", "Room checks are", "Room carpets are vacuumed", "rooms 401 are aired out")
+  job = each(
+    "Towels",
+    "Room checks are",
+    "Room carpets are vacuumed",
+    "rooms 401 are aired out",
+    "Types are checked",
+  )
   for text, _ in readme_rules() {
     for line in ["{job} {text}", "{job} {text.upper_ascii()}."] {
       expect (line, problems_in("{hotel}{line}").map(problem => problem.0)) == (line, [3])
@@ -156,7 +181,11 @@ test "any rule that has lost its colon is refused, even if it starts as a rooms 
 
 test "a comment at the end of any line is refused" {
   comment = each(" # new", " #new", "# new", " #2 is new", " #")
-  lines: List<Text> = ["rooms 401 are suites", "rooms 401 are big lofts."]
+  lines: List<Text> = [
+    "rooms 401 are suites",
+    "rooms 401 are big lofts.",
+    "types are standard rooms, suites",
+  ]
   for line in lines + readme_rules().keys().map(text => "Job: {text}") {
     expect (line, problems_in("{hotel}{line}{comment}").map(problem => problem.0)) == (line, [3])
   }

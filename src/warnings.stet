@@ -1,9 +1,26 @@
-// Finds lines of the stay file that are allowed, but are likely to be slips.
+// Finds lines of either file that are allowed, but are likely to be slips.
 import ./day_list { Period }
-import ./jobs { Job }
+import ./jobs { Job, RoomType }
+import ./rulebook { Rulebook }
 import ./source { Problem }
 import ./stay_file { StayFile }
 import ./work
+
+// A type that no rule names may be a mistyped name, or a rule that was read as a rooms line.
+pub fn unnamed_types(book: Rulebook) -> List<Problem> {
+  var named = Set<RoomType>()
+  for job in book.jobs {
+    for rule in job.rules {
+      if rule.scope is :only(types) | :except(types) { named.extend(types) }
+    }
+  }
+
+  hint = `a "types are" line would check the names`
+  book.unchecked_types().filter(declared => not named.has(declared.id)).map(declared => Problem {
+    line: declared.line,
+    message: "warning: no rule names the type \"{declared.name}\"; {hint}",
+  })
+}
 
 // Declining a job that isn't due may be a wrong date. It isn't an error, since a change to the
 // rules can make it true of old lines, and that mustn't stop today's list.
