@@ -348,6 +348,37 @@ test "each type is checked against the list, or is named by a rule, or gets one 
   })
 }
 
+const three_suites = "types are suites\nrooms 301 to 303 are suites\n"
+
+test "a move that's left below a commented-out stay is refused" with scenarios {
+  stays = "{ada_in_303}# stay 2027-01-04 to 2027-01-07 in 301: Bob\n  moved 2027-01-06 to 302"
+  expect_refusal("{three_suites}Replace towels: daily", stays, """
+    stays, line 3: this is below the stay that's commented out on line 2
+        moved 2027-01-06 to 302
+    """)
+}
+
+test "other comments, and a stay that's commented out whole, change nothing" with scenarios {
+  stays = """
+    stay 2027-01-04 to 2027-01-07 in 303: Ada
+    # stay out until noon, she says
+      declined 2027-01-06: Replace towels
+    #stay 2027-01-04 to 2027-01-07 in 301: Bob
+    #  moved 2027-01-06 to 302
+    stay 2027-01-05 to 2027-01-07 in 301: Cy
+      moved 2027-01-06 to 302
+    """
+  stdout = """
+    Wednesday 2027-01-06
+      302  [ ] Replace towels  Cy: night 1
+      303  [-] Replace towels  Ada: night 2, declined
+
+    """
+  with_files("{three_suites}Replace towels: daily", stays, () => {
+    expect run_command("rules stays --on 2027-01-06") == CommandResult { stdout }
+  })
+}
+
 test "an empty hotel has no work" with scenarios { expect_list(usual_rules, "", "No work is due.") }
 
 test "a bad rule is reported with its line, and no list is printed" with scenarios {
