@@ -72,6 +72,58 @@ test "the lines below a bad stay aren't held against the stay before it" {
   expect problems_in("{ada}sty 1970-02-01\nmoved 1970-02-02 to 102").map(p => p.0) == [2]
 }
 
+// The ways to make a line a comment.
+table Mark | text: Str {
+  spaced   | "# "
+  tight    | "#"
+  indented | " \t#\u{a0} "
+  doubled  | "## "
+  twice    | "# # "
+  pasted   | "\u{feff}#\u{200e} "
+}
+
+table Remark | text: Str {
+  blank      | ""
+  bare       | "#"
+  no_date    | "# stay out until noon"
+  late_date  | "# stay until 1970-01-05"
+  other_word | "# stays 1970-01-05 to 1970-01-06"
+  old_move   | "# moved 1970-01-05 to 102"
+}
+
+type Entry = stay | commented_out(Mark) | move | decline | do_not_disturb | remark(Remark)
+type Entries = List<Entry> where it.size <= 10
+
+// Each line has its own room, and all have the same dates, so an event would fit any of the stays.
+fn Entry.line(self, at: Int) -> Text {
+  stay = "Stay 1970-01-04 to 1970-01-11 in {101 + at}: Guest"
+  match self {
+    :stay => stay
+    :commented_out(mark) => "{mark.text}{stay}"
+    :move => "moved 1970-01-06 to {101 + at}"
+    :decline => "declined 1970-01-07: Change sheets"
+    :do_not_disturb => "declined 1970-01-08: everything"
+    :remark(remark) => remark.text
+  }
+}
+
+test "a move or a decline goes to the stay that it was written for, or else is reported" (
+  entries: Entries,
+) {
+  var text = "", mended = "", orphans = List<Int>()
+  for at, entry in entries {
+    is_event = entry is :move | :decline | :do_not_disturb
+    owner = entries[..at].last_where(above => above is :stay | :commented_out(_))
+    text.add("{entry.line(at)}\n")
+    if is_event and owner is not some(:stay) { orphans.push(at + 1) }
+    is_kept = entry is :stay or (is_event and owner is some(:stay))
+    mended.add(if is_kept { "{entry.line(at)}\n" } else { "\n" })
+  }
+
+  expect problems_in(text).map(problem => problem.0) == orphans
+  if orphans.is_empty() { expect read(text) == read(mended) }
+}
+
 test "two stays can't have one room on the same night" {
   others = """
     # Neither of these overlaps the other, but both overlap Ada.
