@@ -8,7 +8,6 @@
 - **Are names that differ only a little the same?** We say no for `guest's` and `guest’s`, and for Turkish capitals, as in `değişim` and `DEĞİŞİM`. Two rules spelled that way make two jobs. Joining them would also join names that differ only in i and ı.
 - **What does `every first night` mean?** We read it as every night. A housekeeper may mean once in each stay, which no rule can say, so it could be refused instead.
 - **Can a stay have no checkout date yet?** We say no. A far-off date works with `--on` or `--to`, but without either, every day up to it is listed, which can use up the memory.
-- **Should a move or a decline name its guest?** It belongs to the nearest stay above it. If a stay's line is deleted or made a comment and those below it aren't, they silently go to the guest before, where the dates fit.
 - **Can a guest with no nights use a room in the middle of another guest's stay?** We say no: it's a double booking, so no list is printed until it's mended.
 
 ## Rules that must always hold
@@ -20,6 +19,7 @@
 6. A job is listed at most once for a room on a day, however many rules call for it.
 7. If a rule can't be understood, it's reported with its line, and no list is printed.
 8. In a file that lists its types, no room has a type outside that list.
+9. A move or a decline below a commented-out stay never changes another guest's work.
 
 ## Other rules that a user would notice
 - Days with no work are left out. If none has any, the program prints "No work is due."
@@ -30,6 +30,7 @@
 - Declining a job that no rule repeats is a mistake, and no job can be called "everything".
 - Two stays can't have one room on the same night, but a room can change hands within a day.
 - A stay can have no nights, and a guest can move on any day of it, even twice. Each room that they leave gets its checkout jobs.
+- A commented-out stay may have any number of `#` before it, with or without spaces, and only its first two words matter. The second has to be a real date, written as in a stay, so `# stay 2027-02-30` is an ordinary comment.
 - Every room and room type that's used has to be declared, anywhere in the rules file, and a room only once. A type's name can't contain a comma, a colon, `#`, "and", "are" or "except". Nor can it end as a rule does, like "vacuumed daily" or "aired weekly in suites", since that line is taken for a rule with no colon.
 - The names on a `types are` line are separated as they are after `in`, and follow the rules for a type's name. A listed type needn't have rooms, but a rule can't name a type that has none. A second such line is a mistake, and rooms aren't checked against a list that can't be understood.
 - With no `types are` line, a type that's named neither after `in` nor after `except in` gets one warning, with its first `rooms` line. These come once the rules file is accepted, whichever days are asked for, and even if the stay file is refused.

@@ -31,6 +31,19 @@ spec fn Line.is_in(self, raws: [List<u8>]) -> Bool {
 
 spec fn is_blank_or_comment(text: [u8]) -> Bool { text.size == 0 or text[0] == '#' }
 
+pub spec fn are_in_order(lines: [Line]) -> Bool {
+  every later in 0..lines.size {
+    every earlier in 0..later { lines[earlier].number < lines[later].number }
+  }
+}
+
+pub fn Line.is_comment(self) -> Bool { @text.starts_with("#") }
+
+// Returns what a comment says. It may have several marks, if it was made a comment twice.
+pub fn Line.uncommented(self) -> Str {
+  unicode.split_prefix_where(@text, c => c == '#' or c.is_space() or is_unseen(c)).1
+}
+
 // The result starts with a character that can be seen, if there is one.
 fn trimmed(raw: [u8]) -> Text {
   decoded = raw.utf8_lossy()
@@ -68,6 +81,31 @@ pub fn lines(bytes: [u8]) -> List<Line> {
     }
   }
 
+  lines_and_comments(bytes).filter(line => not line.is_comment())
+}
+
+// Returns the lines that aren't blank. A comment needn't be UTF-8.
+pub fn lines_and_comments(bytes: [u8]) -> List<Line> {
+  // They're in order, each with its own number, and none is left out.
+  spec raws = raw_lines(bytes)
+  claim if succeeds {
+    every line in result { line.is_in(raws) and line.text.size > 0 }
+  }
+
+  claim if succeeds { are_in_order(result) }
+  claim if succeeds {
+    every at, raw in raws {
+      trimmed(raw).size == 0 or any line in result { line.number == at + 1 }
+    }
+  }
+
+  // It only fails with lines that aren't UTF-8.
+  claim if fails Problems { found } {
+    found.size > 0 and every problem in found {
+      problem.line.is_in(raws) and not is_utf8(raws[problem.line.number - 1])
+    }
+  }
+
   body = (bytes.strip_prefix("\u{feff}") else bytes)
     .replace("\r\n", "\n")
     .replace("\r", "\n")
@@ -78,15 +116,13 @@ pub fn lines(bytes: [u8]) -> List<Line> {
   for raw in body.split('\n') {
     invariant 0 <= number <= raws.size and _rest.remaining() == raws[number..]
     invariant every at in 0..number {
-      problems.size > 0
-        or is_blank_or_comment(trimmed(raws[at]))
-        or any line in kept { line.number == at + 1 }
+      problems.size > 0 or trimmed(raws[at]).size == 0 or any line in kept { line.number == at + 1 }
     }
 
     number += 1
     line = Line { number, text: trimmed(raw) }
-    if line.text.is_empty() or line.text.starts_with("#") { continue }
-    if raw.utf8() is none {
+    if line.text.is_empty() { continue }
+    if raw.utf8() is none and not line.is_comment() {
       problems.push(Problem { line, message: "this isn't UTF-8 text, so save the file as UTF-8" })
     } else {
       kept.push(line)

@@ -21,7 +21,8 @@ spec fn was_read(number: Int) -> Bool {
 pub fn parse(bytes: [u8], book: Rulebook) -> StayFile {
   // If the file is accepted, then no line was skipped.
   claim if succeeds {
-    source.lines(bytes) returns lines and every line in lines { was_read(line.number) }
+    source.lines_and_comments(bytes) returns lines
+      and every line in lines { line.is_comment() or was_read(line.number) }
   }
 
   // A line that's refused is reported.
@@ -29,11 +30,12 @@ pub fn parse(bytes: [u8], book: Rulebook) -> StayFile {
     fails Problems { found } and is_reported(refused, found)
   }
 
-  lines = source.lines(bytes)
+  lines = source.lines_and_comments(bytes)
   var reader = Reader {}, problems = List<Problem>()
   for done, line in lines {
     invariant if problems.is_empty() {
-      reader.current is not :unknown and every earlier in lines[..done] { was_read(earlier.number) }
+      reader.current is not :unknown
+        and every earlier in lines[..done] { earlier.is_comment() or was_read(earlier.number) }
     }
 
     invariant every Reader.read_line(line: refused) failed _ { is_reported(refused, problems) }
@@ -74,7 +76,8 @@ fn double_bookings(stays: [Stay], lines: [Line]) -> List<Problem> {
 
 // Which stay a move or a decline belongs to. After a line that may have been meant to begin a stay,
 // it's `:unknown`, and they're skipped so that one mistake isn't reported many times.
-type Current = no_stay | last_stay | unknown
+// `:commented_out` has the comment's line number.
+type Current = no_stay | last_stay | commented_out(Int) | unknown
 
 type Reader {
   stays: List<Stay> = [],
@@ -84,7 +87,12 @@ type Reader {
 
 fn Reader.read_line(edit self, line: Line, book: Rulebook) {
   claim if succeeds and old @current is not :unknown {
-    @current is :last_stay and was_read(line.number)
+    @current is not :unknown and (line.is_comment() or was_read(line.number))
+  }
+
+  if line.is_comment() {
+    if is_commented_out_stay(line) { @current = :commented_out(line.number) }
+    return
   }
 
   (head, name) = line.text.cut(':')
@@ -99,10 +107,22 @@ fn Reader.read_line(edit self, line: Line, book: Rulebook) {
 
   match @current {
     :no_stay => fail Mistake { message: "this has to come below the stay that it belongs to" }
+    :commented_out(number) => fail Mistake {
+      message: "this is below the stay that's commented out on line {number}",
+    }
     :unknown => {}
     :last_stay if words.next_is("declined") => @read_decline(edit words, name, line, book)
     :last_stay => read_move(edit @stays[@stays.size - 1], Words(line.text), line.number, book)
   }
+}
+
+// Whether it's a comment whose first word is "stay" and whose second is a date.
+fn is_commented_out_stay(line: Line) -> Bool {
+  var words = Words(line.uncommented().cut(':').0)
+  line.is_comment()
+    and words.eat("stay")
+    and words.peek() is some(word)
+    and time.Date.parse(word) is not none
 }
 
 // Reads "stay 2027-01-04 to 2027-01-11 in 101: Ada Lovelace", after its first word.

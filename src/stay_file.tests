@@ -124,6 +124,15 @@ test "a move or a decline goes to the stay that it was written for, or else is r
   if orphans.is_empty() { expect read(text) == read(mended) }
 }
 
+test "a commented-out stay counts even if the rest of it couldn't be read" {
+  latin_1: [u8] = [0xe9]
+  start = each("stay 1970-01-05 to 1970-01-06 in 999: Ren", "stay 1970-01-05: Ren")
+  text = concat(["{ada}# {start}", latin_1, "\nmoved 1970-01-05 to 102"])
+  expect parse(text, rulebook.parse(rules)) fails Problems {
+    found: [Problem { line: Line { number: 3, .. }, .. }],
+  }
+}
+
 test "two stays can't have one room on the same night" {
   others = """
     # Neither of these overlaps the other, but both overlap Ada.
