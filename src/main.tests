@@ -379,6 +379,13 @@ test "other comments, and a stay that's commented out whole, change nothing" wit
   })
 }
 
+test "a rule for every first night is refused" with scenarios {
+  expect_refusal("{three_suites}Welcome basket: every first night", ada_in_303, """
+    rules, line 3: a job can't be due on just the first night; for every night, write "daily"
+        Welcome basket: every first night
+    """)
+}
+
 test "an empty hotel has no work" with scenarios { expect_list(usual_rules, "", "No work is due.") }
 
 test "a bad rule is reported with its line, and no list is printed" with scenarios {
