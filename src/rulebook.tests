@@ -31,6 +31,42 @@ test "an interval can be written in several ways" {
   expect rule_for(text) == Rule { timing: repeating(Interval(nights)) }
 }
 
+// Nobody who writes "first" means every night, but any other ordinal is a count.
+test "a count in any spelling is that many nights, except that none is the first" {
+  counts: List<(Text, Interval?)> = [
+    ("", 1),
+    ("one", 1),
+    ("1", 1),
+    ("01", 1),
+    ("first", none),
+    ("FIRST", none),
+    ("1st", none),
+    ("1ST", none),
+    ("01st", none),
+    ("1th", none),
+    ("second", 2),
+    ("2nd", 2),
+    ("11th", 11),
+    ("21st", 21),
+    ("101st", 101),
+  ]
+  unit = each("night", "day", "nights", "days")
+  rest = each("", " in suites", ", except at checkout")
+  for (count, nights) in counts {
+    if count.is_empty() and unit.ends_with("s") { continue }
+    text = "every {count} {unit}{rest}"
+    if nights is some(meant) {
+      expect rule_for(text).timing is :repeating(repeat) and repeat.nights == meant
+    } else {
+      found = problems_in("{hotel}Job: {text}")
+      expect (text, found.map(p => (p.0, p.1.contains(`"daily"`)))) == (text, [(3, true)])
+    }
+
+    // Without its colon, it mustn't become the name of a type.
+    expect problems_in("{hotel}Room carpets are vacuumed {text}").map(p => p.0) == [3]
+  }
+}
+
 test "a rule can name room types, or leave them out" {
   expect rule_for("at checkout") == Rule { timing: :at_checkout }
   expect rule_for("at checkout in SUITES").scope == :only([suite])
