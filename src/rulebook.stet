@@ -368,10 +368,22 @@ fn read_rule(edit words: Words, room_types: RoomTypes) -> Rule {
     return Rule { timing: :at_checkout, scope: read_scope(edit words, room_types) }
   }
 
+  // This isn't part of read_interval, since ends_as_a_rule has to recognize such a rule too.
+  is_first = is_at_every_first(words)
   nights = read_interval(edit words)
+  if is_first {
+    fail Mistake {
+      message: `a job can't be due on just the first night; for every night, write "daily"`,
+    }
+  }
+
   scope = read_scope(edit words, room_types)
   skips_checkout = words.eat(", except at checkout") or words.eat("except at checkout")
   Rule { timing: :repeating(Repeat { nights, skips_checkout }), scope }
+}
+
+fn is_at_every_first(take words: Words) -> Bool {
+  words.eat("every") and words.peek() is some(word) and parse_ordinal(word.lower_ascii()) == 1
 }
 
 fn read_interval(edit words: Words) -> Interval {
@@ -402,9 +414,14 @@ const ordinals: List<Text> = [
 // Reads "3", "3rd", "three" or "third".
 fn parse_count(word: Str) -> Interval? {
   if word == "other" { return 2 }
-  if (cardinals.find(word) else ordinals.find(word)) is some(at) { return at + 1 }
-  digits =
-    ["st", "nd", "rd", "th"].filter_map(ending => word.strip_suffix(ending)).first() else word
+  if cardinals.find(word) is some(at) { return at + 1 }
+  parse_ordinal(word) else Interval.of(try word.parse_digits(10))
+}
+
+// Reads "3rd" or "third".
+fn parse_ordinal(word: Str) -> Interval? {
+  if ordinals.find(word) is some(at) { return at + 1 }
+  digits = try ["st", "nd", "rd", "th"].filter_map(ending => word.strip_suffix(ending)).first()
   Interval.of(try digits.parse_digits(10))
 }
 
