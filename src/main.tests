@@ -386,6 +386,24 @@ test "a rule for every first night is refused" with scenarios {
     """)
 }
 
+test "a curly apostrophe doesn't make a second job" with scenarios {
+  rules = "{three_suites}Wash guest's robe: daily\nWash guest’s robe: every other night"
+  stays = """
+    stay 2027-01-04 to 2027-01-07 in 303: Ada O’Neil
+      declined 2027-01-06: Wash guest’s robe
+    """
+  expect_list(rules, stays, """
+    Tuesday 2027-01-05
+      303  [ ] Wash guest's robe  Ada O’Neil: night 1
+
+    Wednesday 2027-01-06
+      303  [-] Wash guest's robe  Ada O’Neil: night 2, declined
+
+    Thursday 2027-01-07
+      303  [ ] Wash guest's robe  Ada O’Neil: night 3, put off from yesterday
+    """)
+}
+
 test "an empty hotel has no work" with scenarios { expect_list(usual_rules, "", "No work is due.") }
 
 test "a bad rule is reported with its line, and no list is printed" with scenarios {
