@@ -404,6 +404,45 @@ test "a curly apostrophe doesn't make a second job" with scenarios {
     """)
 }
 
+table Apostrophe | text: Str {
+  straight       | "'"
+  closing        | "’"
+  opening        | "‘"
+}
+
+test "any apostrophe is the same in every name, and is printed as it was written" (
+  marks: [Apostrophe; 16],
+) with scenarios {
+  a = marks.map(mark => "{mark.text}")
+  rules = """
+    types are captain{a[0]}s cabins
+    rooms King{a[1]}s1 to King{a[2]}s2, 3{a[3]} are captain{a[4]}s cabins
+    Wash guest{a[5]}s robe: daily in captain{a[6]}s cabins
+    Wash guest{a[7]}s robe: at checkout
+    """
+  stays = """
+    stay 2027-01-04 to 2027-01-05 in King{a[8]}s2: O{a[9]}Neil
+      declined 2027-01-05: Wash guest{a[10]}s robe
+    stay 2027-01-04 to 2027-01-05 in 3{a[11]}: Bo
+      moved 2027-01-05 to King{a[12]}s2
+    """
+  job = "Wash guest{a[5]}s robe"
+  neil = "O{a[9]}Neil: night 1, declined; O{a[9]}Neil: checkout"
+  expect_list(rules, stays, """
+    Tuesday 2027-01-05
+      3{a[11]}       [ ] {job}  Bo: moved to King{a[12]}s2
+      King{a[8]}s2  [ ] {job}  {neil}; Bo: night 1; Bo: checkout
+    """)
+
+  // Nor does another apostrophe let a room be declared twice, or booked twice.
+  with_files(rules, stays, () => {
+    write_file("more_rules", "{rules}\nroom 3{a[13]} are captain{a[14]}s cabins")
+    expect run_command("more_rules stays").stderr.contains("already declared on line 2")
+    write_file("more_stays", "{stays}\nstay 2027-01-04 to 2027-01-05 in 3{a[15]}: Cy")
+    expect run_command("rules more_stays").stderr.contains("is taken on 2027-01-04, by line 3")
+  })
+}
+
 test "an empty hotel has no work" with scenarios { expect_list(usual_rules, "", "No work is due.") }
 
 test "a bad rule is reported with its line, and no list is printed" with scenarios {
