@@ -5,7 +5,6 @@
 - **Is repeating work due on the day of checkout?** We say yes, since the spec makes no exception, and a declined job "comes due again the next day". A rule can opt out with `except at checkout`.
 - **What is "the same schedule" after a move to a room with other rules?** The guest keeps the count of nights since the job was last done, or since arrival, and the new room's rule is applied to that count. If the count has already reached it, the job is due on the day of the move. So a suite's job for every third night falls on nights 4, 7 and 10 for a guest who moves into a suite on night 4. The alternative is nights 6 and 9, as if they'd always been there.
 - **Does a declined job follow the guest to a room where no rule calls for it?** We say no: a job for suites isn't listed in a standard room. It's still owed if the guest moves on to a room that has it.
-- **Are names that differ only a little the same?** We say no for `guest's` and `guest’s`, and for Turkish capitals, as in `değişim` and `DEĞİŞİM`. Two rules spelled that way make two jobs. Joining them would also join names that differ only in i and ı.
 - **Can a stay have no checkout date yet?** We say no. A far-off date works with `--on` or `--to`, but without either, every day up to it is listed, which can use up the memory.
 - **Can a guest with no nights use a room in the middle of another guest's stay?** We say no: it's a double booking, so no list is printed until it's mended.
 
@@ -34,6 +33,7 @@
 - The names on a `types are` line are separated as they are after `in`, and follow the rules for a type's name. A listed type needn't have rooms, but a rule can't name a type that has none. A second such line is a mistake, and rooms aren't checked against a list that can't be understood.
 - With no `types are` line, a type that's named neither after `in` nor after `except in` gets one warning, with its first `rooms` line. These come once the rules file is accepted, whichever days are asked for, and even if the stay file is refused.
 - `every first` and `every 1st` are refused with `night` or `day`, and the message suggests `daily`. `every 1 night` and `every one night` mean daily.
+- A job is printed as its first rule spells it, and a guest's or a room's name as the stay file has it. Rooms are ordered as if their apostrophes were straight. Turkish capitals make different names, so `değişim` and `DEĞİŞİM` are two jobs.
 - Leading zeros don't matter in a room's number, so 007 is room 7. A range may have letters around its numbers, as in `A1 to A20`, but only a name's first number counts up, so `2-1 to 2-9` is refused.
 - A line ends with LF, CR LF or CR, or with a word processor's line break: U+2028, U+2029 or a vertical tab.
 - Files have to be UTF-8, and a file's other mistakes are reported once it is. The stay file isn't read until the rules file has no mistakes, and double bookings are reported once its other mistakes are mended. The moves and declines below a bad stay line, or below a line that starts with an unknown word, aren't checked until that's mended, and a bad move can make the next one look wrong.

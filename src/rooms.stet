@@ -1,6 +1,7 @@
 // The hotel's rooms, and the type of each.
 import unicode
 import ./jobs { RoomType }
+import ./source
 
 // What identifies a room and orders it: its name, cut around the first number in it. So 12a and
 // 012A are one room, which comes after 9 and 12. A name with no number is all prefix.
@@ -9,7 +10,7 @@ pub data RoomKey { prefix: Text, has_number: Bool = false, number: Int = 0, suff
 RoomKey is Ordered
 
 pub fn RoomKey.new(name: Str) -> RoomKey {
-  folded = unicode.name_key(name)
+  folded = source.seen_name_key(name)
   (prefix, rest) = unicode.split_prefix_where(folded, c => c is not '0'..='9')
   (digits, suffix) = unicode.split_prefix_where(rest, c => c is '0'..='9')
   number = digits.to_int() else return RoomKey { prefix: folded }

@@ -156,9 +156,15 @@ pub fn single_spaced(text: Str) -> Text {
   unicode.words(text).filter(word => word.chars.any(c => not is_unseen(c))).join(" ")
 }
 
-// Names with the same key are the same name, whatever their capitals, spacing and unseen
-// characters.
-pub fn name_key(name: Str) -> Text { unicode.name_key(as_seen(name)) }
+// Names with the same key are the same name, whatever their capitals, spacing, unseen
+// characters and style of apostrophe.
+pub fn name_key(name: Str) -> Text { seen_name_key(as_seen(name)) }
+
+// Returns the same key for a name that's already as it's seen, such as one of a line's Words.
+pub fn seen_name_key(name: Str) -> Text {
+  key = unicode.name_key(name)
+  if key.is_ascii() { key } else { key.replace("’", "'").replace("‘", "'") }
+}
 
 // Reads part of a line, a word at a time. A comma counts as a word, and keywords ignore capitals.
 pub type Words { all: List<Text>, at: Size = 0 }
