@@ -1,19 +1,14 @@
 # Notes
 
 ## Open questions about the spec
-- **Does a move count as a checkout for the room that's left?** We say yes. Otherwise the next guest would get a room that nobody had cleaned.
-- **Is repeating work due on the day of checkout?** We say yes, since the spec makes no exception, and a declined job "comes due again the next day". A rule can opt out with `except at checkout`.
-- **What is "the same schedule" after a move to a room with other rules?** The guest keeps the count of nights since the job was last done, or since arrival, and the new room's rule is applied to that count. If the count has already reached it, the job is due on the day of the move. So a suite's job for every third night falls on nights 4, 7 and 10 for a guest who moves into a suite on night 4. The alternative is nights 6 and 9, as if they'd always been there.
-- **Does a declined job follow the guest to a room where no rule calls for it?** We say no: a job for suites isn't listed in a standard room. It's still owed if the guest moves on to a room that has it.
-- **Can a stay have no checkout date yet?** We say no. A far-off date works with `--on` or `--to`, but without either, every day up to it is listed, which can use up the memory.
-- **Can a guest with no nights use a room in the middle of another guest's stay?** We say no: it's a double booking, so no list is printed until it's mended.
+None.
 
 ## Rules that must always hold
 1. No guest waits longer for a repeating job than the rule for their room says, and the job isn't due sooner unless they declined it.
 2. A declined job is due again the next day, and later repeats count from the day it's done.
 3. A move doesn't restart or shift a guest's schedule, and the work is listed in the room that the guest has that day.
 4. A new guest starts a fresh count, whatever the last guest in that room did.
-5. Every room that a guest leaves gets its checkout jobs that day, and nobody can decline them.
+5. Every room that a guest leaves, by a move or at checkout, gets its checkout jobs that day, and nobody can decline them.
 6. A job is listed at most once for a room on a day, however many rules call for it.
 7. If a rule can't be understood, it's reported with its line, and no list is printed.
 8. In a file that lists its types, no room has a type outside that list.
@@ -22,11 +17,14 @@
 ## Other rules that a user would notice
 - Days with no work are left out. If none has any, the program prints "No work is due."
 - Rooms are listed by any letters before their number, then by the number, and then by the rest as text, so 2-10 comes before 2-9. A room's jobs are in the order of their first rules. Guests who share a line are in the stay file's order, which needn't be the order of their dates.
-- A job that's declined on the day of checkout isn't due again.
+- Repeating work is due on the day of checkout too, unless its rule says `except at checkout`. A job that's declined on that day isn't due again.
+- After a move, the new room's interval applies to the nights since the job was last done, or since arrival. If they've already reached it, the job is due on the day of the move. So a suite's job for every third night falls on nights 4, 7 and 10 for a guest who moves into a suite on night 4.
+- A declined job waits while no rule calls for it in the guest's room, and is still owed if they move on to a room that has it.
 - A job that's due for two reasons is marked as declined only if it was declined for both, so a checkout job is still done.
 - Declining a job that isn't due, or is due only as a checkout job, changes nothing. If the line names the job and that day is among those asked for, it gets a warning on standard error that says which, and the lists are still printed.
 - Declining a job that no rule repeats is a mistake, and no job can be called "everything".
-- Two stays can't have one room on the same night, but a room can change hands within a day.
+- Two stays can't have one room on the same night, but a room can change hands within a day. A stay of no nights in the middle of another's is a double booking too.
+- Every stay needs a checkout date. A far-off one works with `--on` or `--to`, but without either, every day up to it is listed, which can use up the memory.
 - A stay can have no nights, and a guest can move on any day of it, even twice. Each room that they leave gets its checkout jobs.
 - A commented-out stay may have any number of `#` before it, with or without spaces, and only its first two words matter. The second has to be a real date, written as in a stay, so `# stay 2027-02-30` is an ordinary comment.
 - Every room and room type that's used has to be declared, anywhere in the rules file, and a room only once. A type's name can't contain a comma, a colon, `#`, "and", "are" or "except". Nor can it end as a rule does, like "vacuumed daily" or "aired weekly in suites", since that line is taken for a rule with no colon.
