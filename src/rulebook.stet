@@ -131,7 +131,15 @@ fn read_hotel(lines: [Line]) -> (Hotel, List<Problem>) {
   // The list is read first, since it holds for the rooms above it too.
   (type_list, list_problems) = find_type_list(lines)
   var hotel = Hotel { type_list }, problems = list_problems
-  for line in lines {
+  for done, line in lines {
+    invariant every other in lines {
+      if is_type_list(other) { hotel.follows(other) or is_reported(other, problems) }
+    }
+
+    invariant every earlier in lines[..done] {
+      is_rule(earlier) or hotel.follows(earlier) or is_reported(earlier, problems)
+    }
+
     if is_rule(line) or is_type_list(line) { continue }
     hotel.add_rooms(read_rooms(line.text), line) catch mistake {
       problems.push(Problem { line, message: mistake.message })
@@ -142,6 +150,14 @@ fn read_hotel(lines: [Line]) -> (Hotel, List<Problem>) {
 }
 
 fn find_type_list(lines: [Line]) -> (TypeList?, List<Problem>) {
+  claim every line in lines {
+    if is_type_list(line) {
+      (result.0 is some(list) and list.comes_from(line)) or is_reported(line, result.1)
+    }
+  }
+
+  claim every problem in result.1 { lines.has(problem.line) and not is_rule(problem.line) }
+
   found = lines.filter(line => is_type_list(line))
   first = found.first() else return (none, [])
   repeated = "the types are already listed on line {first.number}"
