@@ -71,6 +71,10 @@ fn Directory.count_starting_by(self, key: RoomKey) -> Size {
 }
 
 pub fn Directory.find(self, name: Str) -> Room? {
+  claim if result is some(room) {
+    any known: Declaration { @has(known) and known.room_type == room.room_type }
+  }
+
   key = RoomKey(name)
   declaration = try @declarations.get(@count_starting_by(key) - 1)
   if not declaration.rooms.has(key) { return none }

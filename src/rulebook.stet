@@ -11,12 +11,21 @@ data TypeList { names: Set<Text>, line: Int }
 // A type that has rooms, with the first line that gives it any.
 pub data DeclaredType { id: RoomType, name: Text, line: Line }
 
-data Hotel {
+type Hotel {
   type_list: TypeList?,
   room_types: RoomTypes = Map(),
   declared_types: List<DeclaredType> = [],
   directory: Directory = Directory(),
 }
+  // Every room has one of the named types, and with a list, every such name is on it.
+  claim every known: Declaration {
+    if @directory.has(known) {
+      any _, room_type in @room_types { room_type == known.room_type }
+    }
+  }
+  claim if @type_list is some(list) {
+    every name, _ in @room_types { list.names.has(name) }
+  }
 
 pub type Rulebook {
   pub readonly jobs: List<Job> = [],  // in the order of their first rules
@@ -219,7 +228,14 @@ fn Rulebook.add_rules(edit self, lines: [Line]) -> List<Problem> {
   problems
 }
 
-pub fn Rulebook.find_room(self, name: Str) -> Room? { @hotel.directory.find(name) }
+pub fn Rulebook.find_room(self, name: Str) -> Room? {
+  // If the file lists its types, no room has a type outside that list.
+  claim if result is some(room) and @hotel.type_list is some(list) {
+    any listed in list.names { @hotel.room_types.get(listed) == room.room_type }
+  }
+
+  @hotel.directory.find(name)
+}
 
 pub fn Rulebook.find_job(self, name: Str) -> read Job? {
   @jobs[try @job_ids.get(source.name_key(name))]
