@@ -17,6 +17,13 @@ spec fn was_read(number: Int) -> Bool {
     or (any Reader.read_decline(line: line) returned _ { line.number == number })
 }
 
+// Whether the line with this number is below the stay's own, with no commented-out stay between.
+spec fn is_directly_below(number: Int, stay: Stay, lines: [Line]) -> Bool {
+  stay.legs[0].line < number and every line in lines {
+    not (stay.legs[0].line < line.number < number and is_commented_out_stay(line))
+  }
+}
+
 // Fails with every line that can't be understood, or that can't have happened.
 pub fn parse(bytes: [u8], book: Rulebook) -> StayFile {
   // If the file is accepted, then no line was skipped.
@@ -30,6 +37,18 @@ pub fn parse(bytes: [u8], book: Rulebook) -> StayFile {
     fails Problems { found } and is_reported(refused, found)
   }
 
+  // A move or a decline below a commented-out stay never goes to a guest above that comment.
+  claim never uses Stay.decline except [Reader.read_decline]
+  claim before Stay.move(stay, _, _, number) {
+    source.lines_and_comments(bytes) returns lines and is_directly_below(number, stay, lines)
+  }
+
+  claim before Reader.read_decline(reader, _, _, line, _) {
+    source.lines_and_comments(bytes) returns lines
+      and reader.stays.last() is some(stay)
+      and is_directly_below(line.number, stay, lines)
+  }
+
   lines = source.lines_and_comments(bytes)
   var reader = Reader {}, problems = List<Problem>()
   for done, line in lines {
@@ -39,6 +58,10 @@ pub fn parse(bytes: [u8], book: Rulebook) -> StayFile {
     }
 
     invariant every Reader.read_line(line: refused) failed _ { is_reported(refused, problems) }
+
+    invariant if reader.current is :last_stay and done < lines.size {
+      reader.stays.last() is some(stay) and is_directly_below(lines[done].number, stay, lines)
+    }
 
     reader.read_line(line, book) catch mistake {
       problems.push(Problem { line, message: mistake.message })
@@ -155,6 +178,10 @@ fn Reader.read_decline(
   line: Line,
   book: Rulebook,
 ) {
+  // It changes no stay but the last.
+  claim @stays.size == old @stays.size
+  claim every at in 0..@stays.size - 1 { identical(@stays[at], (old @stays)[at]) }
+
   words.need("declined")
   day = read_day(edit words)
   name = read_name(words, after_colon, "a job")
