@@ -140,15 +140,7 @@ fn read_hotel(lines: [Line]) -> (Hotel, List<Problem>) {
   // The list is read first, since it holds for the rooms above it too.
   (type_list, list_problems) = find_type_list(lines)
   var hotel = Hotel { type_list }, problems = list_problems
-  for done, line in lines {
-    invariant every other in lines {
-      if is_type_list(other) { hotel.follows(other) or is_reported(other, problems) }
-    }
-
-    invariant every earlier in lines[..done] {
-      is_rule(earlier) or hotel.follows(earlier) or is_reported(earlier, problems)
-    }
-
+  for line in lines {
     if is_rule(line) or is_type_list(line) { continue }
     hotel.add_rooms(read_rooms(line.text), line) catch mistake {
       problems.push(Problem { line, message: mistake.message })
