@@ -83,6 +83,16 @@ spec fn Rulebook.comes_from(self, lines: [Line]) -> Bool {
   }
 }
 
+// Whether each of its rules is this new one, or was the same job's before.
+spec fn Rulebook.adds_only(self, named: NamedRule, before: Rulebook) -> Bool {
+  every at, job in @jobs {
+    every rule in job.rules {
+      (rule == named.rule and source.name_key(job.name) == source.name_key(named.name))
+        or (before.jobs.get(at) is some(was) and was.name == job.name and was.rules.has(rule))
+    }
+  }
+}
+
 // Fails with every line that can't be understood.
 pub fn parse(bytes: [u8]) -> Rulebook {
   // If the file is accepted, then every line was understood and is in force.
@@ -208,8 +218,7 @@ fn Rulebook.add_rules(edit self, lines: [Line]) -> List<Problem> {
     @add_rule(named)
     prove @follows(line)
     prove if before.comes_from(lines) { @comes_from(lines) } by {
-      prove lines.has(line) and is_rule(line)
-      prove read_named_rule(line.text, @hotel.room_types) returns same and identical(same, named)
+      new_rule_comes_from_its_line(before, self, named, lines, done)
     }
 
     prove every earlier in lines[..done] {
@@ -218,6 +227,20 @@ fn Rulebook.add_rules(edit self, lines: [Line]) -> List<Problem> {
   }
 
   problems
+}
+
+proof fn new_rule_comes_from_its_line(
+  before: Rulebook,
+  now: Rulebook,
+  named: NamedRule,
+  lines: [Line],
+  at: Size,
+) {
+  require before.comes_from(lines), now.adds_only(named, before), identical(now.hotel, before.hotel)
+  require at < lines.size, is_rule(lines[at])
+  require read_named_rule(lines[at].text, now.hotel.room_types) returns same
+    and identical(same, named)
+  claim now.comes_from(lines)
 }
 
 pub fn Rulebook.find_room(self, name: Str) -> Room? {
@@ -370,13 +393,7 @@ fn read_named_rule(text: Str, room_types: RoomTypes) -> NamedRule {
 fn Rulebook.add_rule(edit self, named: NamedRule) {
   claim identical(@hotel, old @hotel)
   claim @has_rule(named)
-  claim every at, job in @jobs {
-    every rule in job.rules {
-      (rule == named.rule and source.name_key(job.name) == source.name_key(named.name))
-        or ((old @jobs).get(at) is some(was) and was.name == job.name and was.rules.has(rule))
-    }
-  }
-
+  claim @adds_only(named, old self)
   claim every other: NamedRule {
     if (old self).has_rule(other) { @has_rule(other) }
   }
