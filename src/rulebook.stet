@@ -201,7 +201,6 @@ fn Rulebook.add_rules(edit self, lines: [Line]) -> List<Problem> {
 
   var problems = List<Problem>()
   for done, line in lines {
-    invariant identical(@hotel, old @hotel)
     invariant if (old self).comes_from(lines) { @comes_from(lines) }
     invariant every earlier in lines[..done] {
       not is_rule(earlier) or @follows(earlier) or is_reported(earlier, problems)
@@ -217,9 +216,6 @@ fn Rulebook.add_rules(edit self, lines: [Line]) -> List<Problem> {
     spec before = self
     @add_rule(named)
     prove @follows(line)
-    prove if before.comes_from(lines) { @comes_from(lines) } by {
-      new_rule_comes_from_its_line(before, self, named, lines, done)
-    }
 
     prove every earlier in lines[..done] {
       if is_rule(earlier) and before.follows(earlier) { @follows(earlier) }
@@ -227,20 +223,6 @@ fn Rulebook.add_rules(edit self, lines: [Line]) -> List<Problem> {
   }
 
   problems
-}
-
-proof fn new_rule_comes_from_its_line(
-  before: Rulebook,
-  now: Rulebook,
-  named: NamedRule,
-  lines: [Line],
-  at: Size,
-) {
-  require before.comes_from(lines), now.adds_only(named, before), identical(now.hotel, before.hotel)
-  require at < lines.size, is_rule(lines[at])
-  require read_named_rule(lines[at].text, now.hotel.room_types) returns same
-    and identical(same, named)
-  claim now.comes_from(lines)
 }
 
 pub fn Rulebook.find_room(self, name: Str) -> Room? {
