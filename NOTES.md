@@ -1,7 +1,7 @@
 # Notes
 
 ## Open questions about the spec
-None.
+- Is a guest who checks out of a room, and has a new stay in it from that day, "a different guest"? The ticket doesn't say, and two people can have one name. For now each stay is its own guest, as it is for the count of nights, so that room is a rush.
 
 ## Rules that must always hold
 1. No guest waits longer for a repeating job than the rule for their room says, and the job isn't due sooner unless they declined it.
@@ -13,6 +13,9 @@ None.
 7. If a rule can't be understood, it's reported with its line, and no list is printed.
 8. In a file that lists its types, no room has a type outside that list.
 9. A move or a decline below a commented-out stay never changes another guest's work.
+10. Every line of a day's list is on exactly one sheet, and a room's lines are all on the same one.
+11. No other way to cut a day's rooms into runs gives the busiest attendant fewer minutes.
+12. Without `--attendants`, `takes` and `includes` lines change no list.
 
 ## Other rules that a user would notice
 - Days with no work are left out. If none has any, the program prints "No work is due."
@@ -29,8 +32,14 @@ None.
 - A commented-out stay may have any number of `#` before it, with or without spaces, and only its first two words matter. The second has to be a real date, written as in a stay, so `# stay 2027-02-30` is an ordinary comment.
 - Every room and room type that's used has to be declared, anywhere in the rules file, and a room only once. A type's name can't contain a comma, a colon, `#`, "and", "are" or "except". Nor can it end as a rule does, like "vacuumed daily" or "aired weekly in suites", since that line is taken for a rule with no colon.
 - The names on a `types are` line are separated as they are after `in`, and follow the rules for a type's name. A listed type needn't have rooms, but a rule can't name a type that has none. A second such line is a mistake, and rooms aren't checked against a list that can't be understood.
-- With no `types are` line, a type that's named neither after `in` nor after `except in` gets one warning, with its first `rooms` line. These come once the rules file is accepted, whichever days are asked for, and even if the stay file is refused.
+- With no `types are` line, a type that's named neither after `in` nor after `except in`, by a rule or a time, gets one warning, with its first `rooms` line. These come once the rules file is accepted, whichever days are asked for, and even if the stay file is refused.
 - `every first` and `every 1st` are refused with `night` or `day`, and the message suggests `daily`. `every 1 night` and `every one night` mean daily.
+- A time's number is written in digits, or as a word up to ten. It can't have `except in`, and like a rule it can't name a type that has no rooms. One line may name a type twice, but a second line is a mistake even if its minutes are the same.
+- All that follows `includes` is one job's name, even if it has commas or "and". A full stop at the end is dropped, unless a job's name has it. Saying the same thing twice isn't a mistake.
+- A `takes` or `includes` line that's a mistake doesn't count against those below it. If none of a job's rules can be understood, then the lines that name that job are reported too.
+- With `--attendants`, a missing time is reported at each rule that needs it, once the rules file has no other mistakes. A job needs a time even where another always includes it.
+- Attendants' names are compared as jobs' are, so spacing, unseen characters and the style of an apostrophe don't make a new one. Each is printed as it was given, once it's trimmed.
+- A room whose lines count no minutes is shared out like any other. A guest who enters and leaves a room on one day doesn't make it a rush, unless another guest enters or leaves it too. `RUSH` comes one space after the room's name, in the same column.
 - A job is printed as its first rule spells it, and a guest's or a room's name as the stay file has it. Rooms are ordered as if their apostrophes were straight. Turkish capitals make different names, so `değişim` and `DEĞİŞİM` are two jobs.
 - Leading zeros don't matter in a room's number, so 007 is room 7. A range may have letters around its numbers, as in `A1 to A20`, but only a name's first number counts up, so `2-1 to 2-9` is refused.
 - A line ends with LF, CR LF or CR, or with a word processor's line break: U+2028, U+2029 or a vertical tab.
