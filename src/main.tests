@@ -283,6 +283,14 @@ test "with no list of types, a type that no rule names gets a warning" with scen
   })
 }
 
+test "a type that a time names gets no warning" with scenarios {
+  expect_list(
+    "rooms 303 are suites\nDust: daily\nDust: takes 5 minutes in suites",
+    "",
+    "No work is due.",
+  )
+}
+
 test "a listed type needs neither rooms nor a rule" with scenarios {
   rules = """
     rooms 101 to 110 are standard rooms

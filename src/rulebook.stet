@@ -1,9 +1,11 @@
 // Reads the rules file. README.md has its grammar.
+import ./effort { Efforts, Minutes, Rooms, Time }
 import ./jobs { Interval, Job, Repeat, RoomType, Rule, Scope }
 import ./rooms { Declaration, Directory, Range, Room }
 import ./source { Line, Mistake, Problem, Problems, Words, is_reported }
 
 type RoomTypes = Map<Text, RoomType>  // by name key
+type JobIds = Map<Text, Size>         // by name key
 
 // What the file's "types are" line allows, by name key.
 data TypeList { names: Set<Text>, line: Int }
@@ -29,8 +31,9 @@ type Hotel {
 
 pub type Rulebook {
   pub readonly jobs: List<Job> = [],  // in the order of their first rules
-  job_ids: Map<Text, Size> = Map(),   // by name key
+  job_ids: JobIds = Map(),
   hotel: Hotel,
+  pub readonly efforts: Efforts = Efforts(),
 }
   // Each job has its own id and its own name, so the lists can't have one job under two ids.
   claim every at, job in @jobs {
@@ -125,19 +128,28 @@ pub fn parse(bytes: [u8]) -> Rulebook {
 
   lines = source.lines(bytes)
 
-  // Rooms are read first, so that a rule can name a type that's declared below it.
+  // Rooms are read first and efforts last, so that a line can name a type or a job that's below it.
   (hotel, room_problems) = read_hotel(lines)
   var book = Rulebook { hotel }
   rule_problems = book.add_rules(lines)
-  source.fail_if_any(room_problems + rule_problems)
+  (efforts, effort_problems) = read_efforts(lines, book.job_ids, book.hotel.room_types)
+  book.efforts = efforts
+  source.fail_if_any(room_problems + rule_problems + effort_problems)
   book
 }
 
-fn is_rule(line: Line) -> Bool { line.text.has(':') }
+fn is_about_a_job(line: Line) -> Bool { line.text.has(':') }
+
+// Whether it says what a job takes, and not when it's due.
+fn is_effort(line: Line) -> Bool {
+  line.text.cut(':').1 is some(rest) and Words(rest).next_is("takes")
+}
+
+fn is_rule(line: Line) -> Bool { is_about_a_job(line) and not is_effort(line) }
 
 fn is_type_list(line: Line) -> Bool {
   var words = Words(line.text)
-  not is_rule(line) and words.eat("types are")
+  not is_about_a_job(line) and words.eat("types are")
 }
 
 fn read_hotel(lines: [Line]) -> (Hotel, List<Problem>) {
@@ -151,7 +163,7 @@ fn read_hotel(lines: [Line]) -> (Hotel, List<Problem>) {
   (type_list, list_problems) = find_type_list(lines)
   var hotel = Hotel { type_list }, problems = list_problems
   for line in lines {
-    if is_rule(line) or is_type_list(line) { continue }
+    if is_about_a_job(line) or is_type_list(line) { continue }
     hotel.add_rooms(read_rooms(line.text), line) catch mistake {
       problems.push(Problem { line, message: mistake.message })
     }
@@ -413,7 +425,7 @@ fn read_interval(edit words: Words) -> Interval {
   if words.eat("daily") or words.eat("nightly") { return 1 }
   if words.eat("weekly") { return 7 }
   if not words.eat("every") {
-    fail words.expected(`"daily", "weekly", "every" or "at checkout"`)
+    fail words.expected(`"daily", "weekly", "every", "at checkout" or "takes"`)
   }
 
   if words.eat("night") or words.eat("day") { return 1 }
@@ -470,4 +482,64 @@ fn unknown_room_type(name: Str, room_types: RoomTypes) -> Mistake {
   known = room_types.keys().join(", ")
   hint = if known.is_empty() { "" } else { " (the types are: {known})" }
   Mistake { message: "no rooms are declared as \"{name}\"{hint}" }
+}
+
+fn read_efforts(lines: [Line], job_ids: JobIds, room_types: RoomTypes) -> (Efforts, List<Problem>) {
+  var efforts = Efforts(), problems = List<Problem>()
+  for line in lines {
+    if not is_effort(line) { continue }
+    add_effort(
+      edit efforts,
+      read_effort(line.text, job_ids, room_types),
+      line.number,
+    ) catch mistake {
+      problems.push(Problem { line, message: mistake.message })
+    }
+  }
+
+  (efforts, problems)
+}
+
+type Effort = takes(job: Size, Minutes, List<Rooms>)
+
+// Reads a line such as "Full cleaning: takes 45 minutes in suites".
+fn read_effort(text: Str, job_ids: JobIds, room_types: RoomTypes) -> Effort {
+  (name, some(rest)) = text.cut(':') else panic("an effort has a colon")
+  job = job_ids.get(source.name_key(name)) else fail unknown_job(name, "before the colon")
+  var words = Words(source.as_seen(rest).trim_suffix("."))
+  words.need("takes")
+  minutes = words.read("a number of minutes, from 1 to 600", word => parse_minutes(word))
+  if not (words.eat("minutes") or words.eat("minute")) { fail words.expected(`"minutes"`) }
+
+  places: List<Rooms> = if words.eat("in") {
+    read_room_types(edit words, room_types).map(room_type => Rooms.of_type(room_type))
+  } else {
+    [:all_others]
+  }
+
+  words.need_end()
+  :takes(job, minutes, places)
+}
+
+// Reads "3" or "three".
+fn parse_minutes(word: Str) -> Minutes? {
+  if cardinals.find(word.lower_ascii()) is some(at) { return at + 1 }
+  Minutes.of(try word.parse_digits(10))
+}
+
+fn unknown_job(name: Str, place: Str) -> Mistake {
+  shown = source.single_spaced(name)
+  if shown.is_empty() { return Mistake { message: "expected a job {place}" } }
+  Mistake { message: "no rule says when \"{shown}\" is due" }
+}
+
+fn add_effort(edit efforts: Efforts, effort: Effort, line: Int) {
+  match effort {
+    :takes(job, minutes, places) => {
+      efforts.add_time(job, places, Time { minutes, line }) catch earlier {
+        what = if places.has(:all_others) { "a time" } else { "a time for a type here" }
+        fail Mistake { message: "this job already has {what}, on line {earlier.line}" }
+      }
+    }
+  }
 }

@@ -96,8 +96,11 @@ test "a line that can't be understood is reported" {
     ("Dust daily", `expected a job, a colon and when it's due, as in "Change sheets: daily"`),
     (": daily", "expected a job before the colon"),
     ("Everything: daily", `a job can't be called "everything"`),
-    ("Dust:", `expected "daily", "weekly", "every" or "at checkout"`),
-    ("Dust: often", `expected "daily", "weekly", "every" or "at checkout", but found "often"`),
+    ("Dust:", `expected "daily", "weekly", "every", "at checkout" or "takes"`),
+    (
+      "Dust: often",
+      `expected "daily", "weekly", "every", "at checkout" or "takes", but found "often"`,
+    ),
     ("Dust: every 0 nights", `expected a number of nights, from 1 up, but found "0"`),
     ("Dust: every -2 nights", `expected a number of nights, from 1 up, but found "-2"`),
     ("Dust: every 3 weeks", `expected "nights" or "days", but found "weeks"`),
@@ -235,3 +238,65 @@ test "a type's name can have a rule's words, if it doesn't end as a rule does" {
 }
 
 expect problems_in("Dust: daily in suites") == [(1, `no rooms are declared as "suites"`)]
+
+const two_jobs = "{hotel}Dust: daily\nMop: at checkout\n"
+
+// Returns the time for dusting a standard room, and a suite.
+fn dusting_times(text: Str) -> (Minutes?, Minutes?) {
+  efforts = parse("{two_jobs}{text}").efforts
+  (efforts.minutes(0, standard), efforts.minutes(0, suite))
+}
+
+test dusting_times {
+  "Mop: takes 5 minutes"                                   => (none, none)
+  "Dust: takes 1 minute"                                   => (1, 1)
+  "DUST : Takes  600 Minutes."                             => (600, 600)
+  "Dust: takes Ten minutes"                                => (10, 10)
+  "Dust: takes 9 minutes in suites"                        => (none, 9)
+  "Dust: takes 9 minutes in suites and suites"             => (none, 9)
+  "Dust: takes 9 minutes in suites, standard rooms"        => (9, 9)
+  "Dust: takes 9 minutes in suites\nDust: takes 5 minutes" => (5, 9)
+  "Dust: takes 5 minutes\nDust: takes 9 minutes in suites" => (5, 9)
+}
+
+test "a time can be above its job and its type, and changes no job's order or spelling" {
+  book = parse("MOP: takes 5 minutes in suites\n{two_jobs}")
+  expect book.jobs == parse(two_jobs).jobs and book.efforts.minutes(1, suite) == 5
+}
+
+test "a time that can't be understood is reported" {
+  (line, message) = each(
+    ("Dust: takes", "expected a number of minutes, from 1 to 600"),
+    ("Dust: takes 0 minutes", `expected a number of minutes, from 1 to 600, but found "0"`),
+    ("Dust: takes 601 minutes", `expected a number of minutes, from 1 to 600, but found "601"`),
+    ("Dust: takes 2.5 minutes", `expected a number of minutes, from 1 to 600, but found "2.5"`),
+    ("Dust: takes 3rd minute", `expected a number of minutes, from 1 to 600, but found "3rd"`),
+    ("Dust: takes 5", `expected "minutes"`),
+    ("Dust: takes 2 hours", `expected "minutes", but found "hours"`),
+    ("Dust: takes 5 minutes in", "expected a type of room"),
+    ("Dust: takes 5 minutes except in suites", `expected nothing more, but found "except"`),
+    ("Dust: takes 5 minutes # or so", `expected nothing more, but found "#"`),
+    (
+      "Dust: takes 5 minutes in lofts",
+      `no rooms are declared as "lofts" (the types are: standard rooms, suites)`,
+    ),
+    ("Sweep: takes 5 minutes", `no rule says when "Sweep" is due`),
+    (": takes 5 minutes", "expected a job before the colon"),
+  )
+  expect problems_in("{two_jobs}{line}") == [(5, "{message}")]
+}
+
+test "a job's second plain time, or second for one type, is a mistake that counts for nothing" {
+  lines = """
+    Dust: takes 5 minutes
+    Dust: takes 9 minutes in suites
+    Mop: takes 9 minutes in suites
+    dust: takes 5 minutes
+    Dust: takes 7 minutes in standard rooms and suites
+    Dust: takes 6 minutes in standard rooms
+    """
+  expect problems_in("{two_jobs}{lines}") == [
+    (8, "this job already has a time, on line 5"),
+    (9, "this job already has a time for a type here, on line 6"),
+  ]
+}

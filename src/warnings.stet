@@ -1,14 +1,15 @@
 // Finds lines of either file that are allowed, but are likely to be slips.
 import ./day_list { Period }
-import ./jobs { Job, RoomType }
+import ./jobs { Job }
 import ./rulebook { Rulebook }
 import ./source { Problem }
 import ./stay_file { StayFile }
 import ./work
 
-// A type that no rule names may be a mistyped name, or a rule that was read as a rooms line.
+// A type that no rule or time names may be a mistyped name, or a rule that was read as a rooms
+// line.
 pub fn unnamed_types(book: Rulebook) -> List<Problem> {
-  var named = Set<RoomType>()
+  var named = Set.of(book.efforts.named_types())
   for job in book.jobs {
     for rule in job.rules {
       if rule.scope is :only(types) | :except(types) { named.extend(types) }

@@ -1,0 +1,34 @@
+// How long the jobs take. It's kept apart from their rules, since it has no say in when they're
+// due. A job is given by its id.
+import ./jobs { RoomType }
+
+pub type Minutes = Int where 1 <= it <= 600
+
+pub data Time { minutes: Minutes, line: Int }
+
+// The rooms that a time is given for.
+pub type Rooms = of_type(RoomType) | all_others
+
+pub type Efforts { times: Map<(Size, Rooms), Time> = Map() }
+
+pub fn Efforts.new() -> Efforts { Efforts {} }
+
+pub data AlreadyTimed { line: Int }
+
+// If any of these rooms has a time for the job, none of them gets this one.
+pub fn Efforts.add_time(edit self, job: Size, places: [Rooms], time: Time) {
+  for rooms in places {
+    if @times.get((job, rooms)) is some(earlier) { fail AlreadyTimed { line: earlier.line } }
+  }
+
+  for rooms in places { @times[(job, rooms)] = time }
+}
+
+pub fn Efforts.minutes(self, job: Size, room_type: RoomType) -> Minutes? {
+  (@times.get((job, :of_type(room_type))) else @times.get((job, :all_others)))?.minutes
+}
+
+// Returns the types that some job has a time of its own for.
+pub fn Efforts.named_types(self) -> List<RoomType> {
+  @times.keys().filter_map(((_, rooms)) => if rooms is :of_type(named) { named } else { none })
+}
