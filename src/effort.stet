@@ -1,5 +1,6 @@
-// How long the jobs take. It's kept apart from their rules, since it has no say in when they're
-// due. A job is given by its id.
+// How long the jobs take, and which jobs include others. It's kept apart from their rules, since it
+// has no say in when they're due. A job is given by its id.
+import graph
 import ./jobs { RoomType }
 
 pub type Minutes = Int where 1 <= it <= 600
@@ -9,7 +10,10 @@ pub data Time { minutes: Minutes, line: Int }
 // The rooms that a time is given for.
 pub type Rooms = of_type(RoomType) | all_others
 
-pub type Efforts { times: Map<(Size, Rooms), Time> = Map() }
+pub type Efforts {
+  times: Map<(Size, Rooms), Time> = Map(),
+  parts: Map<Size, List<Size>> = Map(),  // the jobs that each is said to include
+}
 
 pub fn Efforts.new() -> Efforts { Efforts {} }
 
@@ -31,4 +35,18 @@ pub fn Efforts.minutes(self, job: Size, room_type: RoomType) -> Minutes? {
 // Returns the types that some job has a time of its own for.
 pub fn Efforts.named_types(self) -> List<RoomType> {
   @times.keys().filter_map(((_, rooms)) => if rooms is :of_type(named) { named } else { none })
+}
+
+pub data IncludesItself {}
+
+pub fn Efforts.add_part(edit self, job: Size, part: Size) {
+  if part == job or @included_by([part]).has(job) { fail IncludesItself {} }
+  @parts.get_or_insert(job, []).push(part)
+}
+
+fn Efforts.parts_of(self, job: Size) -> List<Size> { @parts.get(job) else [] }
+
+// Returns all that these jobs include, directly or through other jobs.
+pub fn Efforts.included_by(self, jobs: [Size]) -> Set<Size> {
+  graph.reachable(jobs.flat_map(job => @parts_of(job)), job => @parts_of(job))
 }

@@ -451,6 +451,75 @@ test "any apostrophe is the same in every name, and is printed as it was written
   })
 }
 
+const two_types = """
+  types are standard and suites
+  rooms 101 to 110 are standard
+  rooms 301, 302 are suites
+
+  """
+
+const ada_in_101 = "stay 2027-01-04 to 2027-01-06 in 101: Ada"
+
+test "the line that makes a job include itself is refused" with scenarios {
+  rules = two_types + """
+    Change the sheets: every third night
+    Replace towels: daily
+    Full cleaning: at checkout
+    Full cleaning: includes Change the sheets
+    Change the sheets: includes Replace towels
+    Replace towels: includes Full cleaning
+    """
+  expect_refusal(rules, ada_in_101, """
+    rules, line 9: this would make the job include itself
+        Replace towels: includes Full cleaning
+    """)
+}
+
+fn timed_rules() -> Text {
+  two_types + """
+    Full cleaning: takes 45 minutes in suites
+    Change the sheets: every third night
+    Replace towels: daily
+    Full cleaning: at checkout
+    Change the sheets: takes 8 minutes
+    Replace towels: takes 3 minutes
+    full cleaning: takes 30 minutes
+    Full cleaning: includes change the sheets
+    """
+}
+
+const busy_thursday = """
+  stay 2027-01-04 to 2027-01-09 in 101: Ada
+    declined 2027-01-07: Replace towels
+  stay 2027-01-04 to 2027-01-07 in 102: Ben
+  stay 2027-01-07 to 2027-01-08 in 102: Cleo
+  stay 2027-01-05 to 2027-01-07 in 301: Dev
+  """
+
+fn expect_output(rules: Str, stays: Str, options: Str, output: Str) {
+  with_files(rules, stays, () => {
+    expect run_command("rules stays {options}") == CommandResult { stdout: "{output}\n" }
+  })
+}
+
+test "times and included jobs change no list" with scenarios {
+  expect_output(
+    timed_rules(),
+    busy_thursday,
+    "--on 2027-01-07",
+    """
+      Thursday 2027-01-07
+        101  [ ] Change the sheets  Ada: night 3
+        101  [-] Replace towels     Ada: night 3, declined
+        102  [ ] Change the sheets  Ben: night 3
+        102  [ ] Replace towels     Ben: night 3
+        102  [ ] Full cleaning      Ben: checkout
+        301  [ ] Replace towels     Dev: night 2
+        301  [ ] Full cleaning      Dev: checkout
+      """,
+  )
+}
+
 test "an empty hotel has no work" with scenarios { expect_list(usual_rules, "", "No work is due.") }
 
 test "a bad rule is reported with its line, and no list is printed" with scenarios {

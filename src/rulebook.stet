@@ -140,9 +140,10 @@ pub fn parse(bytes: [u8]) -> Rulebook {
 
 fn is_about_a_job(line: Line) -> Bool { line.text.has(':') }
 
-// Whether it says what a job takes, and not when it's due.
+// Whether it says what a job takes or includes, and not when it's due.
 fn is_effort(line: Line) -> Bool {
-  line.text.cut(':').1 is some(rest) and Words(rest).next_is("takes")
+  words = words_of(line.text.cut(':').1 else "")
+  words.next_is("takes") or words.next_is("includes")
 }
 
 fn is_rule(line: Line) -> Bool { is_about_a_job(line) and not is_effort(line) }
@@ -367,6 +368,9 @@ fn eat_separator(edit words: Words) -> Bool {
   words.eat(", and") or words.eat(",") or words.eat("and")
 }
 
+// What follows a line's colon may end with a full stop.
+fn words_of(after_colon: Str) -> Words { Words(source.as_seen(after_colon).trim_suffix(".")) }
+
 data NamedRule { name: Text, rule: Rule }
 
 // Reads a rule such as "Replace towels: daily in suites".
@@ -378,7 +382,7 @@ fn read_named_rule(text: Str, room_types: RoomTypes) -> NamedRule {
     fail Mistake { message: "a job can't be called \"{every_job}\"" }
   }
 
-  var words = Words(source.as_seen(rest).trim_suffix("."))
+  var words = words_of(rest)
   rule = read_rule(edit words, room_types)
   words.need_end()
   NamedRule { name: source.single_spaced(name), rule }
@@ -425,7 +429,7 @@ fn read_interval(edit words: Words) -> Interval {
   if words.eat("daily") or words.eat("nightly") { return 1 }
   if words.eat("weekly") { return 7 }
   if not words.eat("every") {
-    fail words.expected(`"daily", "weekly", "every", "at checkout" or "takes"`)
+    fail words.expected(`"daily", "weekly", "every", "at checkout", "takes" or "includes"`)
   }
 
   if words.eat("night") or words.eat("day") { return 1 }
@@ -500,13 +504,19 @@ fn read_efforts(lines: [Line], job_ids: JobIds, room_types: RoomTypes) -> (Effor
   (efforts, problems)
 }
 
-type Effort = takes(job: Size, Minutes, List<Rooms>)
+type Effort = takes(job: Size, Minutes, List<Rooms>) | includes(job: Size, part: Size)
 
-// Reads a line such as "Full cleaning: takes 45 minutes in suites".
+// Reads a line such as "Full cleaning: takes 45 minutes in suites" or "Deep clean: includes Dust".
 fn read_effort(text: Str, job_ids: JobIds, room_types: RoomTypes) -> Effort {
   (name, some(rest)) = text.cut(':') else panic("an effort has a colon")
   job = job_ids.get(source.name_key(name)) else fail unknown_job(name, "before the colon")
-  var words = Words(source.as_seen(rest).trim_suffix("."))
+  var words = words_of(rest)
+
+  // The name isn't read from the words, since they would set its commas apart.
+  if words.eat("includes") {
+    return :includes(job, find_part(source.as_seen(rest)["includes".size..], job_ids))
+  }
+
   words.need("takes")
   minutes = words.read("a number of minutes, from 1 to 600", word => parse_minutes(word))
   if not (words.eat("minutes") or words.eat("minute")) { fail words.expected(`"minutes"`) }
@@ -519,6 +529,13 @@ fn read_effort(text: Str, job_ids: JobIds, room_types: RoomTypes) -> Effort {
 
   words.need_end()
   :takes(job, minutes, places)
+}
+
+// A full stop may be the end of the line, or of the job's name.
+fn find_part(name: Str, job_ids: JobIds) -> Size {
+  if job_ids.get(source.name_key(name)) is some(id) { return id }
+  bare = name.trim_suffix(".")
+  job_ids.get(source.name_key(bare)) else fail unknown_job(bare, `after "includes"`)
 }
 
 // Reads "3" or "three".
@@ -539,6 +556,11 @@ fn add_effort(edit efforts: Efforts, effort: Effort, line: Int) {
       efforts.add_time(job, places, Time { minutes, line }) catch earlier {
         what = if places.has(:all_others) { "a time" } else { "a time for a type here" }
         fail Mistake { message: "this job already has {what}, on line {earlier.line}" }
+      }
+    }
+    :includes(job, part) => {
+      efforts.add_part(job, part) catch _ {
+        fail Mistake { message: "this would make the job include itself" }
       }
     }
   }

@@ -96,10 +96,10 @@ test "a line that can't be understood is reported" {
     ("Dust daily", `expected a job, a colon and when it's due, as in "Change sheets: daily"`),
     (": daily", "expected a job before the colon"),
     ("Everything: daily", `a job can't be called "everything"`),
-    ("Dust:", `expected "daily", "weekly", "every", "at checkout" or "takes"`),
+    ("Dust:", `expected "daily", "weekly", "every", "at checkout", "takes" or "includes"`),
     (
       "Dust: often",
-      `expected "daily", "weekly", "every", "at checkout" or "takes", but found "often"`,
+      `expected "daily", "weekly", "every", "at checkout", "takes" or "includes", but found "often"`,
     ),
     ("Dust: every 0 nights", `expected a number of nights, from 1 up, but found "0"`),
     ("Dust: every -2 nights", `expected a number of nights, from 1 up, but found "-2"`),
@@ -299,4 +299,60 @@ test "a job's second plain time, or second for one type, is a mistake that count
     (8, "this job already has a time, on line 5"),
     (9, "this job already has a time for a type here, on line 6"),
   ]
+}
+
+test "the rest of the line names the job that's included, however it's punctuated" {
+  name = each("Tea", "Tea, coffee and milk", "Restock misc.", "Bin #2", "Guest’s robe in suites")
+  ending = each("", ".")
+  book = parse("DUST: Includes  {name.upper_ascii()}{ending}\n{two_jobs}{name}: daily")
+  expect book.efforts.included_by([0]).keys() == [2]
+  expect book.jobs.map(job => "{job.name}") == ["Dust", "Mop", "{name}"]
+}
+
+test "an includes line that can't be followed is reported" {
+  (line, message) = each(
+    ("Dust: includes", `expected a job after "includes"`),
+    ("Dust: includes.", `expected a job after "includes"`),
+    ("Dust: includes Sweep.", `no rule says when "Sweep" is due`),
+    ("Dust: includes Mop and Dust", `no rule says when "Mop and Dust" is due`),
+    ("Dust: includes Mop # really", `no rule says when "Mop # really" is due`),
+    ("Dust: includes everything", `no rule says when "everything" is due`),
+    ("Sweep: includes Dust", `no rule says when "Sweep" is due`),
+    ("Dust: includes dust", "this would make the job include itself"),
+  )
+  expect problems_in("{two_jobs}{line}") == [(5, "{message}")]
+}
+
+type JobNumber = Int where 0 <= it <= 4
+
+test "jobs include others through any chain, and just the lines that close a circle are reported" (
+  pairs: List<(JobNumber, JobNumber)>,
+) {
+  rules = List.filled_by(5, job => "Job {job}: daily\n").join("")
+  var includes = Set<(Int, Int)>(), all_lines = "", good_lines = "", circular = List<Int>()
+  for at, (job, part) in pairs {
+    line = "Job {job}: includes Job {part}\n"
+    all_lines.add(line)
+    if job == part or includes.has((part, job)) {
+      circular.push(at + 1)
+      continue
+    }
+
+    good_lines.add(line)
+    for above in 0..5 {
+      for below in 0..5 {
+        is_above = above == job or includes.has((above, job))
+        is_below = below == part or includes.has((part, below))
+        if is_above and is_below { includes.add((above, below)) }
+      }
+    }
+  }
+
+  expect problems_in(all_lines + rules).map(problem => problem.0) == circular
+  efforts = parse(good_lines + rules).efforts
+  for job in 0..5 {
+    for part in 0..5 {
+      expect efforts.included_by([job]).has(part) == includes.has((job, part))
+    }
+  }
 }
