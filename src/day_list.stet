@@ -30,9 +30,10 @@ pub fn Period.last_day_of(self, stay: Stay) -> Day {
   min(@last else stay.departure(), stay.departure())
 }
 
-pub type Item { stay: read Stay, job: read Job, task: Task } where task.leg < stay.legs.size
+pub type Item { stay: read Stay, pub readonly job: read Job, task: Task }
+  where task.leg < stay.legs.size
 
-fn Item.room(self) -> read Room { @stay.legs[@task.leg].room }
+pub fn Item.room(self) -> read Room { @stay.legs[@task.leg].room }
 
 // Where the item goes in its day's list.
 fn Item.place(self) -> (read RoomKey, Size) { (@room().key, @job.id) }
@@ -141,14 +142,16 @@ pub fn listed_days(by_day: ByDay) -> List<Day> {
   by_day.keys().sorted()
 }
 
+pub const no_work = "No work is due.\n"
+
 // All that's printed: the list of each of these days, with a blank line between them.
 pub spec fn printout(days: [Day], by_day: ByDay) -> [u8] {
-  if days.is_empty() { return "No work is due.\n".bytes }
+  if days.is_empty() { return no_work.bytes }
   days.flat_map(day => section(day, day == days[0], by_day).bytes)
 }
 
 pub fn write<E>(days: [Day], by_day: ByDay, add: fn([u8]) fails E) {
-  if days.is_empty() { return add("No work is due.\n") }
+  if days.is_empty() { return add(no_work) }
   for day in days { add(section(day, day == days[0], by_day)) }
 }
 
@@ -166,12 +169,18 @@ fn list_for(day: Day, items: [Item]) -> Text {
   // Each of them is a row of the table under the day's heading.
   claim any lines(_) returned found { result == "{heading(day)}\n{table_of(found)}" }
 
-  prove is_strict_weak_order(items, (a, b) => a.place() < b.place())
-  ordered = items.sorted_by(item => item.place())
+  ordered = in_order(items)
   "{heading(day)}\n{table_of(lines(ordered))}"
 }
 
-fn heading(day: Day) -> Text {
+pub fn in_order(items: [Item]) -> List<Item> {
+  claim is_permutation(result, items) and is_in_order(result)
+
+  prove is_strict_weak_order(items, (a, b) => a.place() < b.place())
+  items.sorted_by(item => item.place())
+}
+
+pub fn heading(day: Day) -> Text {
   zone.format("%A %F", time.Date.from_day_number(day).start_of_day())
 }
 
@@ -194,7 +203,7 @@ spec fn is_in_order(items: [Item]) -> Bool {
 }
 
 // Returns the items of each line of a day's list.
-fn lines(items: [Item]) -> List<[Item]> {
+pub fn lines(items: [Item]) -> List<[Item]> {
   proved require is_in_order(items)
 
   // The lines have the day's items between them, and no others.
@@ -234,7 +243,9 @@ proof fn runs_are_in_order(items: [Item]) {
 }
 
 // One guest's declining doesn't excuse a job that's also due for another reason.
-fn row(items: [Item]) -> List<Text> {
+pub fn is_declined(line: [Item]) -> Bool { line.all(item => item.task.reason is :declined) }
+
+pub fn row(items: [Item]) -> List<Text> {
   require items.size > 0
   spec first = items[0]
   claim result.size == 3 and result[0] == "  {first.stay.legs[first.task.leg].room.name}"
@@ -244,7 +255,7 @@ fn row(items: [Item]) -> List<Text> {
     result[1] == "[-] {first.job.name}"
   }
 
-  box = if items.all(item => item.task.reason is :declined) { "[-]" } else { "[ ]" }
+  box = if is_declined(items) { "[-]" } else { "[ ]" }
   [
     "  {items[0].room().name}",
     "{box} {items[0].job.name}",

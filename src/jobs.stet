@@ -53,7 +53,7 @@ pub spec fn Job.has_checkout_rule(self, room_type: RoomType) -> Bool {
   any rule in @rules { rule.timing is :at_checkout and rule.holds_in(room_type) }
 }
 
-fn Scope.covers(self, room_type: RoomType) -> Bool {
+pub fn Scope.covers(self, room_type: RoomType) -> Bool {
   match self {
     :everywhere => true
     :only(types) => types.has(room_type)

@@ -1,30 +1,42 @@
-// roomservice RULES STAYS [--on DATE] [--from DATE] [--to DATE]
+// roomservice RULES STAYS [--on DATE] [--from DATE] [--to DATE] [--attendants NAMES]
 //
 // Reads a hotel's housekeeping rules and its guests' stays, and lists each day's work.
 import cli
 import io
 import time
+import ./attendants
 import ./day_list { Period }
 import ./rulebook
+import ./sheets
 import ./source { Problems }
 import ./stay_file
 import ./stays { Day }
 import ./warnings
 import ./work
 
+type Names = Text
+  where not attendants.has_empty_name(it), "has an empty name",
+    not attendants.has_repeated_name(it), "has the same name twice"
+
 // Lists the housekeeping work that's due in each room on each day.
 data Options {
-  rules: cli.File,    // the hotel's rooms, and rules such as "Change sheets: every third night"
-  stays: cli.File,    // the guests' stays, room moves and declined jobs
-  on: time.Date?,     // list only this day, such as 2027-01-31
-  first: time.Date?,  // the first day to list
-  last: time.Date?,   // the last day to list
+  rules: cli.File,     // the hotel's rooms, and rules such as "Change sheets: every third night"
+  stays: cli.File,     // the guests' stays, room moves and declined jobs
+  on: time.Date?,      // list only this day, such as 2027-01-31
+  first: time.Date?,   // the first day to list
+  last: time.Date?,    // the last day to list
+  attendants: Names?,  // print a sheet for each of these, as in "Ana, Bo, Cy"
 }
   where on is none or (first is none and last is none), "--on can't be used with --from or --to",
     not (first is some(a) and last is some(b) and a > b), "--from is after --to"
 
 Options is cli.Cli {
-  rules as "RULES", stays as "STAYS", on as "--on DATE", first as "--from DATE", last as "--to DATE"
+  rules as "RULES",
+  stays as "STAYS",
+  on as "--on DATE",
+  first as "--from DATE",
+  last as "--to DATE",
+  attendants as "--attendants NAMES"
 }
 
 fn Options.period(self) -> Period {
@@ -53,6 +65,12 @@ fn print_lists(days: [Day], by_day: day_list.ByDay) fails io.Error {
   claim if succeeds { io.printed() == day_list.printout(days, by_day) }
 
   io.with_stdout(add => day_list.write(days, by_day, add))
+}
+
+fn print_sheets(days: [Day], by_day: day_list.ByDay, plan: sheets.Plan) fails io.Error {
+  claim if succeeds { io.printed() == sheets.printout(days, by_day, plan) }
+
+  io.with_stdout(add => sheets.write(days, by_day, plan, add))
 }
 
 fn run(options: Options) {
@@ -91,6 +109,10 @@ fn run(options: Options) {
 
   rules_bytes = read(options.rules)
   book = rulebook.parse(rules_bytes) catch e { fail rejection(options.rules, e) }
+  if options.attendants is not none {
+    book.check_times() catch e { fail rejection(options.rules, e) }
+  }
+
   for warning in warnings.unnamed_types(book) {
     io.print_error(warning.describe(options.rules.text()))
   }
@@ -104,7 +126,17 @@ fn run(options: Options) {
   }
 
   by_day = day_list.gather(book.jobs, guests.stays, period)
-  print_lists(day_list.listed_days(by_day), by_day) catch e {
+  days = day_list.listed_days(by_day)
+  {
+    if options.attendants is some(list) {
+      print_sheets(days, by_day, sheets.Plan {
+        names: attendants.names(list),
+        efforts: book.efforts,
+      })
+    } else {
+      print_lists(days, by_day)
+    }
+  } catch e {
     fail Failure { exit_code: 3, message: "roomservice: the list is incomplete: {e}" }
   }
 }

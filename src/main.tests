@@ -520,6 +520,133 @@ test "times and included jobs change no list" with scenarios {
   )
 }
 
+test "nine equal rooms among four go 3, 2, 2, 2, and each day is shared by itself" with scenarios {
+  rules = "{two_types}Replace towels: daily\nReplace towels: takes 1 minute"
+  stays = List.filled_by(9, at => {
+    "stay 2027-01-04 to 2027-01-0{if at == 4 { 6 } else { 5 }} in {101 + at}: Guest {101 + at}\n"
+  })
+
+  expect_output(
+    rules,
+    stays.join(""),
+    `--attendants "Ana,Bo, Cy ,Di"`,
+    """
+      Tuesday 2027-01-05: Ana, 3 min
+        101  [ ] Replace towels  1 min  Guest 101: night 1
+        102  [ ] Replace towels  1 min  Guest 102: night 1
+        103  [ ] Replace towels  1 min  Guest 103: night 1
+
+      Tuesday 2027-01-05: Bo, 2 min
+        104  [ ] Replace towels  1 min  Guest 104: night 1
+        105  [ ] Replace towels  1 min  Guest 105: night 1
+
+      Tuesday 2027-01-05: Cy, 2 min
+        106  [ ] Replace towels  1 min  Guest 106: night 1
+        107  [ ] Replace towels  1 min  Guest 107: night 1
+
+      Tuesday 2027-01-05: Di, 2 min
+        108  [ ] Replace towels  1 min  Guest 108: night 1
+        109  [ ] Replace towels  1 min  Guest 109: night 1
+
+      Wednesday 2027-01-06: Ana, 1 min
+        105  [ ] Replace towels  1 min  Guest 105: night 2
+
+      Wednesday 2027-01-06: Bo, 0 min
+
+      Wednesday 2027-01-06: Cy, 0 min
+
+      Wednesday 2027-01-06: Di, 0 min
+      """,
+  )
+}
+
+test "a job is included through one that isn't due, but not by one that's declined" with scenarios {
+  rules = two_types + """
+    Deep clean: weekly
+    Change the sheets: every third night
+    Replace towels: daily
+    Deep clean: takes 60 minutes
+    Change the sheets: takes 8 minutes
+    Replace towels: takes 3 minutes
+    Deep clean: includes Change the sheets
+    Change the sheets: includes Replace towels
+    """
+  stays = """
+    stay 2027-01-01 to 2027-01-12 in 101: Ada
+    stay 2027-01-01 to 2027-01-12 in 102: Ben
+      declined 2027-01-08: Deep clean
+    stay 2027-01-01 to 2027-01-12 in 103: Cleo
+      declined 2027-01-08: Replace towels
+    stay 2027-01-01 to 2027-01-12 in 104: Dev
+      declined 2027-01-08: everything
+    """
+  expect_output(
+    rules,
+    stays,
+    "--on 2027-01-08 --attendants Ana,Bo",
+    """
+      Friday 2027-01-08: Ana, 63 min
+        101  [ ] Deep clean      60 min    Ada: night 7
+        101  [ ] Replace towels  included  Ada: night 7
+        102  [-] Deep clean      0 min     Ben: night 7, declined
+        102  [ ] Replace towels  3 min     Ben: night 7
+
+      Friday 2027-01-08: Bo, 60 min
+        103  [ ] Deep clean      60 min  Cleo: night 7
+        103  [-] Replace towels  0 min   Cleo: night 7, declined
+        104  [-] Deep clean      0 min   Dev: night 7, declined
+        104  [-] Replace towels  0 min   Dev: night 7, declined
+      """,
+  )
+}
+
+test "sheets need a time wherever a rule holds, even if nothing's due there" with scenarios {
+  rules = two_types + """
+    Replace towels: daily in standard
+    Full cleaning: at checkout
+    Replace towels: takes 3 minutes in standard
+    Full cleaning: takes 30 minutes in standard
+    """
+  stderr = """
+    rules, line 5: --attendants needs a time for "Full cleaning" in suites
+        Full cleaning: at checkout
+
+    """
+  with_files(rules, ada_in_101, () => {
+    expect run_command("rules stays --attendants Ana") == CommandResult { exit_code: 1, stderr }
+    expect run_command("rules stays").exit_code == 0
+  })
+}
+
+test "an empty or repeated attendant is refused" with scenarios {
+  (names, message) = each(
+    ("Ana, Bo, ana", "has the same name twice"),
+    ("Zoë O’Neil,ZOË  O'NEIL", "has the same name twice"),
+    ("", "has an empty name"),
+    ("Ana,", "has an empty name"),
+    ("Ana, \u{a0},Bo", "has an empty name"),
+    ("\u{200b},Bo", "has an empty name"),
+  )
+  with_files(timed_rules(), ada_in_101, () => {
+    outcome = run_command("rules stays --attendants \"{names}\"")
+    expect outcome.exit_code == 2 and outcome.stdout == "" and outcome.stderr.contains(message)
+  })
+}
+
+test "a name is printed as it's given, but can't break its heading" with scenarios {
+  options = "--on 2027-01-05 --attendants \"\u{a0}zoë  M ,B\no\""
+  expect_output(timed_rules(), ada_in_101, options, """
+    Tuesday 2027-01-05: zoë  M, 3 min
+      101  [ ] Replace towels  3 min  Ada: night 1
+
+    Tuesday 2027-01-05: B\u{fffd}o, 0 min
+    """)
+}
+
+test "with no work, there are no sheets" with scenarios {
+  expect_output(timed_rules(), ada_in_101, "--on 2027-01-04 --attendants Ana", "No work is due.")
+}
+
 test "an empty hotel has no work" with scenarios { expect_list(usual_rules, "", "No work is due.") }
 
 test "a bad rule is reported with its line, and no list is printed" with scenarios {

@@ -29,9 +29,13 @@ type Hotel {
     every name, _ in @room_types { list.names.has(name) }
   }
 
+// Where a rule holds, and the line that says so.
+data RuleLine { job: Size, scope: Scope, line: Line }
+
 pub type Rulebook {
   pub readonly jobs: List<Job> = [],  // in the order of their first rules
   job_ids: JobIds = Map(),
+  rule_lines: List<RuleLine> = [],
   hotel: Hotel,
   pub readonly efforts: Efforts = Efforts(),
 }
@@ -227,7 +231,7 @@ fn Rulebook.add_rules(edit self, lines: [Line]) -> List<Problem> {
 
     // These steps keep the proof of the invariant quick.
     spec before = self
-    @add_rule(named)
+    @add_rule(named, line)
     prove @follows(line)
 
     prove every earlier in lines[..done] {
@@ -254,6 +258,23 @@ pub fn Rulebook.find_job(self, name: Str) -> read Job? {
 // Returns the types whose names were taken on trust, which is all of them if the file has no list.
 pub fn Rulebook.unchecked_types(self) -> [DeclaredType] {
   if @hotel.type_list is none { @hotel.declared_types } else { [] }
+}
+
+// Fails with every rule that covers a room where its job has no time.
+pub fn Rulebook.check_times(self) {
+  var problems = List<Problem>()
+  for rule in @rule_lines {
+    untimed = @hotel.declared_types.filter(declared => {
+      rule.scope.covers(declared.id) and @efforts.minutes(rule.job, declared.id) is none
+    })
+
+    if untimed.is_empty() { continue }
+    types = untimed.map(declared => "{declared.name}").join(", ")
+    message = "--attendants needs a time for \"{@jobs[rule.job].name}\" in {types}"
+    problems.push(Problem { line: rule.line, message })
+  }
+
+  source.fail_if_any(problems)
 }
 
 // Reads a line such as "types are standard rooms, suites and lofts".
@@ -388,7 +409,7 @@ fn read_named_rule(text: Str, room_types: RoomTypes) -> NamedRule {
   NamedRule { name: source.single_spaced(name), rule }
 }
 
-fn Rulebook.add_rule(edit self, named: NamedRule) {
+fn Rulebook.add_rule(edit self, named: NamedRule, line: Line) {
   claim identical(@hotel, old @hotel)
   claim @has_rule(named)
   claim @adds_only(named, old self)
@@ -400,6 +421,7 @@ fn Rulebook.add_rule(edit self, named: NamedRule) {
   id = @job_ids.get_or_insert(source.name_key(named.name), next_id)
   if id == next_id { @jobs.push(Job { id, name: named.name, rules: [] }) }
   @jobs[id].rules.push(named.rule)
+  @rule_lines.push(RuleLine { job: id, scope: named.rule.scope, line })
 }
 
 fn read_rule(edit words: Words, room_types: RoomTypes) -> Rule {

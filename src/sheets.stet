@@ -1,0 +1,91 @@
+// Shares each day's list among the attendants, with a sheet for each.
+import printf
+import unicode
+import ./day_list { ByDay, Item }
+import ./effort { Efforts, Minutes }
+import ./sharing
+import ./stays { Day }
+
+// All that the sheets need, apart from the lists.
+pub data Plan { names: List<Text>, efforts: read Efforts } where names.size > 0
+
+// What a line of the list counts for.
+type Cost = declined | included | takes(Minutes)
+
+fn Cost.minutes(self) -> Size {
+  if self is :takes(minutes) { minutes } else { 0 }
+}
+
+fn Cost.label(self) -> Text {
+  if self is :included { "included" } else { "{@minutes()} min" }
+}
+
+// One room's lines on one day, with the cost of each.
+type Visit { lines: [[Item]], costs: List<Cost> } where costs.size == lines.size
+
+fn Visit.minutes(self) -> Size { @costs.sum(cost => cost.minutes()) }
+
+// All that's printed: the sheets of each of these days, with a blank line between them.
+pub spec fn printout(days: [Day], by_day: ByDay, plan: Plan) -> [u8] {
+  if days.is_empty() { return day_list.no_work.bytes }
+  days.flat_map(day => section(day, day == days[0], by_day, plan).bytes)
+}
+
+pub fn write<E>(days: [Day], by_day: ByDay, plan: Plan, add: fn([u8]) fails E) {
+  if days.is_empty() { return add(day_list.no_work) }
+  for day in days { add(section(day, day == days[0], by_day, plan)) }
+}
+
+fn section(day: Day, is_first: Bool, by_day: ByDay, plan: Plan) -> Text {
+  sheets = sheets_for(day, by_day[day], plan).join("\n")
+  if is_first { sheets } else { "\n{sheets}" }
+}
+
+fn sheets_for(day: Day, items: [Item], plan: Plan) -> List<Text> {
+  ordered = day_list.in_order(items)
+  lines = day_list.lines(ordered)
+  rooms = by_room(lines)
+  visits = rooms.map(room => Visit { lines: room, costs: costs(room, plan.efforts) })
+  shares = deal(visits, plan.names.size)
+  date = day_list.heading(day)
+  List.filled_by(shares.size, at => sheet(date, plan.names[at], shares[at]))
+}
+
+fn by_room(lines: [[Item]]) -> List<[[Item]]> { lines.chunks_by(line => line[0].room().key) }
+
+// Returns the cost of each of one room's lines. A job that was declined includes nothing.
+fn costs(lines: [[Item]], efforts: Efforts) -> List<Cost> {
+  to_do = lines.filter(line => not day_list.is_declined(line)).map(line => line[0].job.id)
+  included = efforts.included_by(to_do)
+  lines.map(line => cost(line, included, efforts))
+}
+
+fn cost(line: [Item], included: Set<Size>, efforts: Efforts) -> Cost {
+  if day_list.is_declined(line) { return :declined }
+  job = line[0].job.id
+  if included.has(job) { return :included }
+  minutes = efforts.minutes(job, line[0].room().room_type)
+  :takes(minutes else panic("a job has a time wherever its rules hold"))
+}
+
+// Returns each attendant's rooms.
+fn deal(rooms: [Visit], attendants: Size) -> List<List<Visit>> {
+  cuts = sharing.share(rooms.map(room => room.minutes()), attendants)
+  List.filled_by(attendants, at => copy rooms[cuts[at]..cuts[at + 1]])
+}
+
+fn sheet(date: Str, name: Str, rooms: [Visit]) -> Text {
+  total = rooms.sum(room => room.minutes())
+  lines = unicode.format_table(rooms.flat_map(room => room.rows()), [])
+  "{date}: {printf.replace_control_chars(name)}, {total} min\n{lines}"
+}
+
+fn Visit.rows(self) -> List<List<Text>> {
+  List.filled_by(@lines.size, at => row(@lines[at], @costs[at]))
+}
+
+fn row(line: [Item], cost: Cost) -> List<Text> {
+  var cells = day_list.row(line)
+  cells.insert(2, cost.label())
+  cells
+}
