@@ -7,6 +7,7 @@ import time
 import ./attendants
 import ./day_list { Period }
 import ./rulebook
+import ./rush
 import ./sheets
 import ./source { Problems }
 import ./stay_file
@@ -132,6 +133,7 @@ fn run(options: Options) {
       print_sheets(days, by_day, sheets.Plan {
         names: attendants.names(list),
         efforts: book.efforts,
+        rushes: rush.find(guests.stays, period),
       })
     } else {
       print_lists(days, by_day)

@@ -520,6 +520,52 @@ test "times and included jobs change no list" with scenarios {
   )
 }
 
+test "a sheet has its rush rooms first, and each line's time" with scenarios {
+  expect_output(
+    timed_rules(),
+    busy_thursday,
+    `--on 2027-01-07 --attendants "Ana, Bo"`,
+    """
+      Thursday 2027-01-07: Ana, 41 min
+        102 RUSH  [ ] Change the sheets  included  Ben: night 3
+        102 RUSH  [ ] Replace towels     3 min     Ben: night 3
+        102 RUSH  [ ] Full cleaning      30 min    Ben: checkout
+        101       [ ] Change the sheets  8 min     Ada: night 3
+        101       [-] Replace towels     0 min     Ada: night 3, declined
+
+      Thursday 2027-01-07: Bo, 48 min
+        301  [ ] Replace towels  3 min   Dev: night 2
+        301  [ ] Full cleaning   45 min  Dev: checkout
+      """,
+  )
+}
+
+test "a move can make a rush, and a guest who stays no nights doesn't" with scenarios {
+  stays = """
+    stay 2027-01-05 to 2027-01-09 in 101: Ada
+      moved 2027-01-07 to 302
+    stay 2027-01-06 to 2027-01-07 in 302: Ben
+    stay 2027-01-07 to 2027-01-07 in 103: Cleo
+    stay 2027-01-06 to 2027-01-09 in 104: Dev
+      moved 2027-01-07 to 105
+    stay 2027-01-07 to 2027-01-09 in 104: Eve
+    """
+  expect_output(
+    timed_rules(),
+    stays,
+    "--on 2027-01-07 --attendants Ana",
+    """
+      Thursday 2027-01-07: Ana, 141 min
+        104 RUSH  [ ] Full cleaning   30 min  Dev: moved to 105
+        302 RUSH  [ ] Replace towels  3 min   Ada: night 2; Ben: night 1
+        302 RUSH  [ ] Full cleaning   45 min  Ben: checkout
+        101       [ ] Full cleaning   30 min  Ada: moved to 302
+        103       [ ] Full cleaning   30 min  Cleo: checkout
+        105       [ ] Replace towels  3 min   Dev: night 1
+      """,
+  )
+}
+
 test "nine equal rooms among four go 3, 2, 2, 2, and each day is shared by itself" with scenarios {
   rules = "{two_types}Replace towels: daily\nReplace towels: takes 1 minute"
   stays = List.filled_by(9, at => {

@@ -3,11 +3,12 @@ import printf
 import unicode
 import ./day_list { ByDay, Item }
 import ./effort { Efforts, Minutes }
+import ./rush { Rushes }
 import ./sharing
 import ./stays { Day }
 
 // All that the sheets need, apart from the lists.
-pub data Plan { names: List<Text>, efforts: read Efforts } where names.size > 0
+pub data Plan { names: List<Text>, efforts: read Efforts, rushes: Rushes } where names.size > 0
 
 // What a line of the list counts for.
 type Cost = declined | included | takes(Minutes)
@@ -21,7 +22,7 @@ fn Cost.label(self) -> Text {
 }
 
 // One room's lines on one day, with the cost of each.
-type Visit { lines: [[Item]], costs: List<Cost> } where costs.size == lines.size
+type Visit { lines: [[Item]], costs: List<Cost>, is_rush: Bool } where costs.size == lines.size
 
 fn Visit.minutes(self) -> Size { @costs.sum(cost => cost.minutes()) }
 
@@ -45,13 +46,20 @@ fn sheets_for(day: Day, items: [Item], plan: Plan) -> List<Text> {
   ordered = day_list.in_order(items)
   lines = day_list.lines(ordered)
   rooms = by_room(lines)
-  visits = rooms.map(room => Visit { lines: room, costs: costs(room, plan.efforts) })
+  visits = rooms.map(room => visit(day, room, plan))
   shares = deal(visits, plan.names.size)
   date = day_list.heading(day)
   List.filled_by(shares.size, at => sheet(date, plan.names[at], shares[at]))
 }
 
 fn by_room(lines: [[Item]]) -> List<[[Item]]> { lines.chunks_by(line => line[0].room().key) }
+
+fn visit(day: Day, lines: [[Item]], plan: Plan) -> Visit {
+  from lines
+
+  is_rush = plan.rushes.has((day, lines[0][0].room().key))
+  Visit { lines, costs: costs(lines, plan.efforts), is_rush }
+}
 
 // Returns the cost of each of one room's lines. A job that was declined includes nothing.
 fn costs(lines: [[Item]], efforts: Efforts) -> List<Cost> {
@@ -68,10 +76,14 @@ fn cost(line: [Item], included: Set<Size>, efforts: Efforts) -> Cost {
   :takes(minutes else panic("a job has a time wherever its rules hold"))
 }
 
-// Returns each attendant's rooms.
+// Returns each attendant's rooms, in the order of their sheet.
 fn deal(rooms: [Visit], attendants: Size) -> List<List<Visit>> {
   cuts = sharing.share(rooms.map(room => room.minutes()), attendants)
-  List.filled_by(attendants, at => copy rooms[cuts[at]..cuts[at + 1]])
+  List.filled_by(attendants, at => rushes_first(rooms[cuts[at]..cuts[at + 1]]))
+}
+
+fn rushes_first(run: [Visit]) -> List<Visit> {
+  run.filter(room => room.is_rush) + run.filter(room => not room.is_rush)
 }
 
 fn sheet(date: Str, name: Str, rooms: [Visit]) -> Text {
@@ -81,11 +93,12 @@ fn sheet(date: Str, name: Str, rooms: [Visit]) -> Text {
 }
 
 fn Visit.rows(self) -> List<List<Text>> {
-  List.filled_by(@lines.size, at => row(@lines[at], @costs[at]))
+  List.filled_by(@lines.size, at => row(@lines[at], @costs[at], @is_rush))
 }
 
-fn row(line: [Item], cost: Cost) -> List<Text> {
+fn row(line: [Item], cost: Cost, is_rush: Bool) -> List<Text> {
   var cells = day_list.row(line)
+  if is_rush { cells[0].add(" RUSH") }
   cells.insert(2, cost.label())
   cells
 }
