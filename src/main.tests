@@ -2,7 +2,7 @@
 import random
 import sim
 import server/scenarios { CommandResult, run_command, start_command, write_file }
-import ./model_hotel { Hotel, Kind, Kinds, Place, Policy, Step, Where, date }
+import ./model_hotel { Chore, Efforts, Hotel, Kind, Kinds, Place, Policy, Step, Time, Where, date }
 
 const usual_rules = """
   types are standard rooms and suites
@@ -837,5 +837,73 @@ test "any day or range of days has just its part of the model's lists" (
     expect_days(hotel, order, "--from {date(first)}", first, hotel.today)
     expect_days(hotel, order, "--to {date(last)}", -1, last)
     expect_days(hotel, order, "--from {date(first)} --to {date(last)}", first, last)
+  })
+}
+
+type FewAttendants = Int where 1 <= it <= 4
+
+fn expect_same_sheets(hotel: Hotel, order: [Int], take given: Efforts, attendants: Int) {
+  for chore in Chore.all { given.times.push(Time { chore, kind: none, minutes: 5 }) }
+  efforts = hotel.allowed(given)
+  names = List.filled_by(attendants, at => "A{at}").join(",")
+  with_files(efforts.lines() + hotel.rules_file(), hotel.stay_file(order), () => {
+    expect_days(hotel, order, "", 0, hotel.today)
+
+    day = hotel.today / 2
+    periods: List<(Text, Int, Int)> = [("", 0, hotel.today), ("--on {date(day)}", day, day)]
+    for (options, first, last) in periods {
+      outcome = run_command("rules stays --attendants {names} {options}")
+      expect (outcome.exit_code, outcome.stderr) == (0, hotel.warnings(order, first, last))
+      expect unpadded_lines(outcome.stdout) == hotel.sheets(order, first, last, efforts, attendants)
+    }
+  })
+}
+
+test "the sheets match the model's, and its times change no list" (
+  policies: [Policy; 4],
+  steps: List<Step>,
+  efforts: Efforts,
+  attendants: FewAttendants,
+  seed: u64,
+) with scenarios {
+  hotel = Hotel.after(policies, steps)
+  expect_same_sheets(hotel, hotel.shuffled_guests(seed), efforts, attendants)
+}
+
+// Generated steps seldom fill the hotel, or have a room change hands within a day.
+test "they match in a busy hotel" (efforts: Efforts, attendants: FewAttendants, seed: u64)
+    with scenarios {
+  policies = [
+    Policy { chore: :towels, when: :repeating(1, false), rooms: :anywhere },
+    Policy { chore: :sheets, when: :repeating(2, false), rooms: :anywhere },
+    Policy { chore: :sheets, when: :at_checkout, rooms: :except([:lofts]) },
+  ]
+  var rng = random.new(seed), steps = Place.all.map(place => Step.arrive(place))
+  for _ in 0..40 {
+    (here, there) = (Place.all[rng.below(5)], Place.all[rng.below(5)])
+    chore = Chore.all[rng.below(2)]
+    choices = [Step.wait(1), :arrive(here), :leave(here), :move(here, there), :decline(here, chore)]
+    steps.push(choices[rng.below(5)])
+  }
+
+  hotel = Hotel.after(policies, steps)
+  expect_same_sheets(hotel, hotel.shuffled_guests(seed), efforts, attendants)
+}
+
+test "just the rules that lack a time somewhere are reported, and only for sheets" (
+  policies: [Policy; 4],
+  given: Efforts,
+) with scenarios {
+  hotel = Hotel.after(policies, [])
+  efforts = hotel.allowed(given)
+  expected = hotel.untimed_lines(efforts).map(number => "rules, line {number}")
+  with_files(hotel.rules_file() + efforts.lines(), "", () => {
+    expect run_command("rules stays") == CommandResult { stdout: "No work is due.\n" }
+
+    outcome = run_command("rules stays --attendants Ana")
+    headings = outcome.stderr.lines().filter(line => not line.starts_with(" "))
+    expect headings.map(line => "{line.cut(':').0}") == expected
+    expect (outcome.exit_code, outcome.stdout)
+      == if expected.is_empty() { (0, "No work is due.\n") } else { (1, "") }
   })
 }

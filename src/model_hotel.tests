@@ -2,6 +2,7 @@
 // The program has to reach the same lists from those files.
 import random
 import time
+import ./model_sharing
 
 pub type Kind = singles | suites | lofts
 
@@ -78,11 +79,16 @@ data Guest {
 data Note { guest: Int, why: Text }
 data Entry { day: Int, place: Place, chore: Chore, notes: List<Note> }
 
+// A guest's coming to a room, or going from it.
+data Passage { day: Int, place: Place, guest: Int }
+
 pub type Hotel {
   policies: List<Policy>,
   pub readonly today: Int = 0,
   guests: List<Guest> = [],
   entries: List<Entry> = [],
+  comings: List<Passage> = [],
+  goings: List<Passage> = [],
 }
 
 // Day 0 is Sunday 2028-02-20, so that runs cross a leap day.
@@ -98,13 +104,17 @@ fn Hotel.take_step(edit self, step: Step) {
   match step {
     :wait(nights) => for _ in 0..nights { @end_day() }
     :arrive(place) => if @guest_in(place) is none {
+      @comings.push(Passage { day: @today, place, guest: @guests.size })
       @guests.push(Guest { first_place: place, place, arrived: @today })
     }
     :leave(place) => if @guest_in(place) is some(at) {
+      @goings.push(Passage { day: @today, place, guest: at })
       @guests[at].left = @today
       @guests[at].vacated_today.push((place, "checkout"))
     }
     :move(from, to) => if @guest_in(from) is some(at) and @guest_in(to) is none {
+      @goings.push(Passage { day: @today, place: from, guest: at })
+      @comings.push(Passage { day: @today, place: to, guest: at })
       @guests[at].place = to
       @guests[at].vacated_today.push((from, "moved to {to.number}"))
       @guests[at].events.push(Event { line: "moved {date(@today)} to {to.number}" })
@@ -215,12 +225,19 @@ pub fn Hotel.stay_file(self, order: [Int]) -> Text {
   text
 }
 
-// The guests on one line are in the stay file's order.
-fn Entry.line(self, order: [Int]) -> Text {
+fn Entry.is_declined(self) -> Bool { @notes.all(note => note.why.ends_with("declined")) }
+
+fn heading(day: Int) -> Text {
+  weekday = ["Sun", "Mon", "Tues", "Wednes", "Thurs", "Fri", "Satur"][day % 7]
+  "{weekday}day {date(day)}"
+}
+
+// The guests on one line are in the stay file's order. A sheet adds `rush` and `takes`.
+fn Entry.line(self, order: [Int], rush: Str = "", takes: Str = "") -> Text {
   notes = order.flat_map(guest => @notes.filter(note => note.guest == guest))
-  box = if notes.all(note => note.why.ends_with("declined")) { "[-]" } else { "[ ]" }
+  box = if @is_declined() { "[-]" } else { "[ ]" }
   reasons = notes.map(note => "G{note.guest}: {note.why}").join("; ")
-  "{@place.number} {box} {@chore.name} {reasons}"
+  "{@place.number}{rush} {box} {@chore.name}{takes} {reasons}"
 }
 
 // Returns the lines of these days' lists, with single spaces between their columns.
@@ -230,8 +247,7 @@ pub fn Hotel.lists(self, order: [Int], first: Int, last: Int) -> List<Text> {
     entries = @entries.filter(entry => entry.day == day)
     if entries.is_empty() { continue }
     if not lines.is_empty() { lines.push("") }
-    weekday = ["Sun", "Mon", "Tues", "Wednes", "Thurs", "Fri", "Satur"][day % 7]
-    lines.push("{weekday}day {date(day)}")
+    lines.push(heading(day))
     for entry in entries { lines.push(entry.line(order)) }
   }
 
@@ -258,4 +274,136 @@ pub fn Hotel.warnings(self, order: [Int], first: Int, last: Int) -> Text {
   }
 
   text
+}
+
+pub type Minutes = Int where 1 <= it <= 600
+
+// A chore's time in one kind of room, or with no kind, in all the others.
+pub data Time { chore: Chore, kind: Kind?, minutes: Minutes }
+
+// `includer` is the chore that includes the other one.
+pub data Efforts { times: List<Time>, includer: Chore? }
+
+fn Hotel.has_rule_for(self, chore: Chore) -> Bool { @policies.any(policy => policy.chore == chore) }
+
+// Leaves out what would be a mistake: a second time, or a chore that has no rule.
+pub fn Hotel.allowed(self, efforts: Efforts) -> Efforts {
+  var times = List<Time>()
+  for given in efforts.times {
+    is_second = times.any(other => other.chore == given.chore and other.kind == given.kind)
+    if @has_rule_for(given.chore) and not is_second { times.push(given) }
+  }
+
+  has_both = Chore.all.all(chore => @has_rule_for(chore))
+  Efforts { times, includer: if has_both { efforts.includer } else { none } }
+}
+
+pub fn Efforts.lines(self) -> Text {
+  var text = ""
+  for given in @times {
+    rooms = if given.kind is some(kind) { " in {kind.name}" } else { "" }
+    text.add("{given.chore.name}: takes {given.minutes} minutes{rooms}\n")
+  }
+
+  match @includer {
+    none => text
+    some(:sheets) => "{text}sheets: includes towels\n"
+    some(:towels) => "{text}towels: includes sheets\n"
+  }
+}
+
+fn Efforts.minutes(self, chore: Chore, place: Place) -> Int? {
+  for kind in [some(place.kind), none] {
+    for given in @times {
+      if given.chore == chore and given.kind == kind { return given.minutes }
+    }
+  }
+
+  none
+}
+
+// Returns the numbers of the lines of `rules_file` that cover a room where their chore has no time.
+pub fn Hotel.untimed_lines(self, efforts: Efforts) -> List<Int> {
+  var found = List<Int>()
+  for at, policy in @policies {
+    is_untimed = Place.all.any(place => {
+      policy.covers(policy.chore, place) and efforts.minutes(policy.chore, place) is none
+    })
+
+    if is_untimed { found.push(rooms_lines.lines().size + at + 1) }
+  }
+
+  found
+}
+
+fn Hotel.is_rush(self, day: Int, place: Place) -> Bool {
+  @goings.any(going => @comings.any(coming => {
+    going.day == day
+      and coming.day == day
+      and going.place == place
+      and coming.place == place
+      and coming.guest != going.guest
+  }))
+}
+
+// Returns the minutes that an entry counts, or none if it's included in another.
+fn Hotel.counted(self, entry: Entry, efforts: Efforts) -> Int? {
+  if entry.is_declined() { return 0 }
+  is_included = @entries.any(other => {
+    other.day == entry.day
+      and other.place == entry.place
+      and other.chore != entry.chore
+      and efforts.includer == other.chore
+      and not other.is_declined()
+  })
+
+  if is_included { return none }
+  efforts.minutes(entry.chore, entry.place) else panic("the test gives every chore a time")
+}
+
+fn Hotel.room_minutes(self, day: Int, place: Place, efforts: Efforts) -> Int {
+  here = @entries.filter(entry => entry.day == day and entry.place == place)
+  here.sum(entry => @counted(entry, efforts) else 0)
+}
+
+// Returns the lines below the heading of the sheet for these rooms.
+fn Hotel.sheet(self, order: [Int], day: Int, run: [Place], efforts: Efforts) -> List<Text> {
+  var lines = List<Text>()
+  for is_rush in [true, false] {
+    for entry in @entries {
+      if entry.day != day or not run.has(entry.place) { continue }
+      if @is_rush(day, entry.place) != is_rush { continue }
+      takes = if @counted(entry, efforts) is some(minutes) { " {minutes} min" } else { " included" }
+      lines.push(entry.line(order, if is_rush { " RUSH" } else { "" }, takes))
+    }
+  }
+
+  lines
+}
+
+// Returns the lines of these days' sheets, for attendants called A0, A1 and so on.
+pub fn Hotel.sheets(
+  self,
+  order: [Int],
+  first: Int,
+  last: Int,
+  efforts: Efforts,
+  attendants: Int,
+) -> List<Text> {
+  var lines = List<Text>()
+  for day in first..=last {
+    places = Place.all.filter(place => @entries.any(e => e.day == day and e.place == place))
+    if places.is_empty() { continue }
+
+    minutes = places.map(place => @room_minutes(day, place, efforts))
+    var start = 0
+    for attendant, length in model_sharing.run_lengths(minutes, attendants) {
+      if not lines.is_empty() { lines.push("") }
+      lines.push("{heading(day)}: A{attendant}, {minutes[start..start + length].sum()} min")
+      lines.append(@sheet(order, day, places[start..start + length], efforts))
+      start += length
+    }
+  }
+
+  if lines.is_empty() { ["No work is due."] } else { lines }
 }
