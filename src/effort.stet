@@ -17,15 +17,42 @@ pub type Efforts {
 
 pub fn Efforts.new() -> Efforts { Efforts {} }
 
+pub spec fn Efforts.has_time(self, job: Size, rooms: Rooms, time: Time) -> Bool {
+  @times.get((job, rooms)) == time
+}
+
+pub spec fn Efforts.has_part(self, job: Size, part: Size) -> Bool {
+  @parts.get(job) is some(parts) and parts.has(part)
+}
+
+// Whether it still has all that it had before.
+pub spec fn Efforts.keeps(self, before: Efforts) -> Bool {
+  (every key, time in before.times { @times.get(key) == time })
+    and every job, parts in before.parts {
+      every part in parts { @has_part(job, part) }
+    }
+}
+
 pub data AlreadyTimed { line: Int }
 
 // If any of these rooms has a time for the job, none of them gets this one.
 pub fn Efforts.add_time(edit self, job: Size, places: [Rooms], time: Time) {
+  claim if succeeds {
+    every rooms in places { @has_time(job, rooms, time) }
+  }
+
+  claim @keeps(old self)
+
   for rooms in places {
     if @times.get((job, rooms)) is some(earlier) { fail AlreadyTimed { line: earlier.line } }
   }
 
-  for rooms in places { @times[(job, rooms)] = time }
+  prove every rooms in places { not @times.has((job, rooms)) }
+  for rooms in places {
+    invariant @keeps(old self)
+
+    @times[(job, rooms)] = time
+  }
 }
 
 pub fn Efforts.minutes(self, job: Size, room_type: RoomType) -> Minutes? {
@@ -40,6 +67,9 @@ pub fn Efforts.named_types(self) -> List<RoomType> {
 pub data IncludesItself {}
 
 pub fn Efforts.add_part(edit self, job: Size, part: Size) {
+  claim if succeeds { @has_part(job, part) }
+  claim @keeps(old self)
+
   if part == job or @included_by([part]).has(job) { fail IncludesItself {} }
   @parts.get_or_insert(job, []).push(part)
 }

@@ -77,6 +77,7 @@ fn print_sheets(days: [Day], by_day: day_list.ByDay, plan: sheets.Plan) fails io
 fn run(options: Options) {
   // No list is printed unless both files were accepted.
   claim before io.with_stdout(_) { rulebook.parse returned _ and stay_file.parse returned _ }
+  claim before print_sheets(_, _, _) { rulebook.Rulebook.check_times returned _ }
   claim never uses Stdout except [io.with_stdout]
 
   // If the rules file is refused, the run ends with its problems.
@@ -98,7 +99,17 @@ fn run(options: Options) {
     any rulebook.parse(_) returned book {
       any stay_file.parse(_, _) returned guests {
         by_day = day_list.gather(book.jobs, guests.stays, options.period())
-        io.printed() == day_list.printout(day_list.listed_days(by_day), by_day)
+        days = day_list.listed_days(by_day)
+        if options.attendants is some(list) {
+          any print_sheets(plan: plan) returned _ {
+            plan.names == attendants.names(list)
+              and identical(plan.efforts, book.efforts)
+              and identical(plan.rushes, rush.find(guests.stays, options.period()))
+              and io.printed() == sheets.printout(days, by_day, plan)
+          }
+        } else {
+          io.printed() == day_list.printout(days, by_day)
+        }
       }
     }
   }

@@ -76,6 +76,20 @@ spec fn Rulebook.has_rule(self, named: NamedRule) -> Bool {
     and job.rules.has(named.rule)
 }
 
+// Whether what this line says of a job's time or parts is among the efforts.
+spec fn is_in_force(line: Line, efforts: Efforts, job_ids: JobIds, room_types: RoomTypes) -> Bool {
+  read_effort(line.text, job_ids, room_types) returns effort and effort.is_in(efforts, line.number)
+}
+
+spec fn Effort.is_in(self, efforts: Efforts, line: Int) -> Bool {
+  match self {
+    :takes(job, minutes, places) => every rooms in places {
+      efforts.has_time(job, rooms, Time { minutes, line })
+    }
+    :includes(job, part) => efforts.has_part(job, part)
+  }
+}
+
 // Whether each of a job's rules was read from one of these lines, which names that job.
 spec fn Rulebook.comes_from(self, lines: [Line]) -> Bool {
   every job in @jobs {
@@ -105,7 +119,13 @@ pub fn parse(bytes: [u8]) -> Rulebook {
   // If the file is accepted, then every line was understood and is in force.
   claim if succeeds {
     source.lines(bytes) returns lines and every line in lines {
-      if is_rule(line) { result.follows(line) } else { result.hotel.follows(line) }
+      if is_rule(line) {
+        result.follows(line)
+      } else if is_effort(line) {
+        is_in_force(line, result.efforts, result.job_ids, result.hotel.room_types)
+      } else {
+        result.hotel.follows(line)
+      }
     }
   }
 
@@ -125,7 +145,7 @@ pub fn parse(bytes: [u8]) -> Rulebook {
         if is_rule(line) {
           is_reported(line, found) == (read_named_rule(line.text, hotel.room_types) fails)
         } else {
-          is_reported(line, found) or hotel.follows(line)
+          is_effort(line) or is_reported(line, found) or hotel.follows(line)
         }
       }
   }
@@ -138,6 +158,15 @@ pub fn parse(bytes: [u8]) -> Rulebook {
   rule_problems = book.add_rules(lines)
   (efforts, effort_problems) = read_efforts(lines, book.job_ids, book.hotel.room_types)
   book.efforts = efforts
+  prove every line in lines { is_about_a_job(line) == (is_rule(line) or is_effort(line)) }
+
+  prove every line in lines {
+    is_reported(line, room_problems + rule_problems + effort_problems)
+      == (is_reported(line, room_problems)
+        or is_reported(line, rule_problems)
+        or is_reported(line, effort_problems))
+  }
+
   source.fail_if_any(room_problems + rule_problems + effort_problems)
   book
 }
@@ -147,7 +176,7 @@ fn is_about_a_job(line: Line) -> Bool { line.text.has(':') }
 // Whether it says what a job takes or includes, and not when it's due.
 fn is_effort(line: Line) -> Bool {
   words = words_of(line.text.cut(':').1 else "")
-  words.next_is("takes") or words.next_is("includes")
+  is_about_a_job(line) and (words.next_is("takes") or words.next_is("includes"))
 }
 
 fn is_rule(line: Line) -> Bool { is_about_a_job(line) and not is_effort(line) }
@@ -159,10 +188,10 @@ fn is_type_list(line: Line) -> Bool {
 
 fn read_hotel(lines: [Line]) -> (Hotel, List<Problem>) {
   claim every line in lines {
-    is_rule(line) or result.0.follows(line) or is_reported(line, result.1)
+    is_about_a_job(line) or result.0.follows(line) or is_reported(line, result.1)
   }
 
-  claim every problem in result.1 { lines.has(problem.line) and not is_rule(problem.line) }
+  claim every problem in result.1 { lines.has(problem.line) and not is_about_a_job(problem.line) }
 
   // The list is read first, since it holds for the rooms above it too.
   (type_list, list_problems) = find_type_list(lines)
@@ -184,7 +213,7 @@ fn find_type_list(lines: [Line]) -> (TypeList?, List<Problem>) {
     }
   }
 
-  claim every problem in result.1 { lines.has(problem.line) and not is_rule(problem.line) }
+  claim every problem in result.1 { lines.has(problem.line) and not is_about_a_job(problem.line) }
 
   found = lines.filter(line => is_type_list(line))
   first = found.first() else return (none, [])
@@ -511,8 +540,23 @@ fn unknown_room_type(name: Str, room_types: RoomTypes) -> Mistake {
 }
 
 fn read_efforts(lines: [Line], job_ids: JobIds, room_types: RoomTypes) -> (Efforts, List<Problem>) {
+  claim every line in lines {
+    not is_effort(line)
+      or is_in_force(line, result.0, job_ids, room_types)
+      or is_reported(line, result.1)
+  }
+
+  claim every line in lines { is_effort(line) returns _ }
+  claim every problem in result.1 { lines.has(problem.line) and is_effort(problem.line) }
+
   var efforts = Efforts(), problems = List<Problem>()
-  for line in lines {
+  for done, line in lines {
+    invariant every earlier in lines[..done] {
+      not is_effort(earlier)
+        or is_in_force(earlier, efforts, job_ids, room_types)
+        or is_reported(earlier, problems)
+    }
+
     if not is_effort(line) { continue }
     add_effort(
       edit efforts,
@@ -573,6 +617,9 @@ fn unknown_job(name: Str, place: Str) -> Mistake {
 }
 
 fn add_effort(edit efforts: Efforts, effort: Effort, line: Int) {
+  claim if succeeds { effort.is_in(efforts, line) }
+  claim efforts.keeps(old efforts)
+
   match effort {
     :takes(job, minutes, places) => {
       efforts.add_time(job, places, Time { minutes, line }) catch earlier {

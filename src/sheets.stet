@@ -38,18 +38,30 @@ pub fn write<E>(days: [Day], by_day: ByDay, plan: Plan, add: fn([u8]) fails E) {
 }
 
 fn section(day: Day, is_first: Bool, by_day: ByDay, plan: Plan) -> Text {
-  sheets = sheets_for(day, by_day[day], plan).join("\n")
+  claim result == sheets_for(day, by_day[day], plan)
+    or result == "\n{sheets_for(day, by_day[day], plan)}"
+
+  sheets = sheets_for(day, by_day[day], plan)
   if is_first { sheets } else { "\n{sheets}" }
 }
 
-fn sheets_for(day: Day, items: [Item], plan: Plan) -> List<Text> {
+fn sheets_for(day: Day, items: [Item], plan: Plan) -> Text {
+  // The lines are made from all of the day's items, as they are for its list.
+  claim before day_list.lines(listed) { identical(listed, day_list.in_order(items)) }
+
+  // Each attendant's sheet is printed, in the order of their names.
+  claim any deal(_, _) returned shares { result == sheets_of(day, plan.names, shares) }
+
   ordered = day_list.in_order(items)
   lines = day_list.lines(ordered)
   rooms = by_room(lines)
   visits = rooms.map(room => visit(day, room, plan))
-  shares = deal(visits, plan.names.size)
+  sheets_of(day, plan.names, deal(visits, plan.names.size))
+}
+
+fn sheets_of(day: Day, names: [Text], shares: [List<Visit>]) -> Text {
   date = day_list.heading(day)
-  List.filled_by(shares.size, at => sheet(date, plan.names[at], shares[at]))
+  List.filled_by(shares.size, at => sheet(date, names[at], shares[at])).join("\n")
 }
 
 fn by_room(lines: [[Item]]) -> List<[[Item]]> { lines.chunks_by(line => line[0].room().key) }
