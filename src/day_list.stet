@@ -202,6 +202,14 @@ spec fn is_in_order(items: [Item]) -> Bool {
   }
 }
 
+pub spec fn are_in_room_order(lines: [[Item]]) -> Bool {
+  (every line in lines { line.size > 0 }) and every later in 0..lines.size {
+    every earlier in 0..later {
+      not lines[later][0].room().key < lines[earlier][0].room().key
+    }
+  }
+}
+
 // Returns the items of each line of a day's list.
 pub fn lines(items: [Item]) -> List<[Item]> {
   proved require is_in_order(items)
@@ -218,6 +226,8 @@ pub fn lines(items: [Item]) -> List<[Item]> {
       not is_same_job_and_room(result[earlier][0], result[later][0])
     }
   }
+
+  claim are_in_room_order(result)
 
   proof runs_are_in_order(items)
   items.chunks_by(item => item.place())

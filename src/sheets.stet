@@ -3,6 +3,7 @@ import printf
 import unicode
 import ./day_list { ByDay, Item }
 import ./effort { Efforts, Minutes }
+import ./rooms { RoomKey }
 import ./rush { Rushes }
 import ./sharing
 import ./stays { Day }
@@ -22,9 +23,9 @@ fn Cost.label(self) -> Text {
 }
 
 // One room's lines on one day, with the cost of each.
-type Visit { lines: [[Item]], costs: List<Cost>, is_rush: Bool } where costs.size == lines.size
-
-fn Visit.minutes(self) -> Size { @costs.sum(cost => cost.minutes()) }
+type Visit { lines: [[Item]], costs: List<Cost>, minutes: Size, is_rush: Bool }
+  where costs.size == lines.size
+  claim @minutes == @costs.sum(cost => cost.minutes())
 
 // All that's printed: the sheets of each of these days, with a blank line between them.
 pub spec fn printout(days: [Day], by_day: ByDay, plan: Plan) -> [u8] {
@@ -49,6 +50,14 @@ fn sheets_for(day: Day, items: [Item], plan: Plan) -> Text {
   // The lines are made from all of the day's items, as they are for its list.
   claim before day_list.lines(listed) { identical(listed, day_list.in_order(items)) }
 
+  // What's dealt is those lines and no others, with each room's in one piece.
+  claim before deal(dealt, attendants) {
+    attendants == plan.names.size and any day_list.lines(_) returned listed {
+      identical(dealt.flat_map(room => room.lines), listed)
+        and are_whole_rooms(dealt.map(room => room.lines))
+    }
+  }
+
   // Each attendant's sheet is printed, in the order of their names.
   claim any deal(_, _) returned shares { result == sheets_of(day, plan.names, shares) }
 
@@ -56,6 +65,8 @@ fn sheets_for(day: Day, items: [Item], plan: Plan) -> Text {
   lines = day_list.lines(ordered)
   rooms = by_room(lines)
   visits = rooms.map(room => visit(day, room, plan))
+  prove identical(visits.map(room => room.lines), rooms)
+  proof flat_map_same(visits, room => room.lines, rooms, room => room)
   sheets_of(day, plan.names, deal(visits, plan.names.size))
 }
 
@@ -64,23 +75,62 @@ fn sheets_of(day: Day, names: [Text], shares: [List<Visit>]) -> Text {
   List.filled_by(shares.size, at => sheet(date, names[at], shares[at])).join("\n")
 }
 
-fn by_room(lines: [[Item]]) -> List<[[Item]]> { lines.chunks_by(line => line[0].room().key) }
+spec fn room_of(line: [Item]) -> RoomKey { line[0].room().key }
+
+// Whether each of these has lines for just one room, and no other has any for that room.
+spec fn are_whole_rooms(rooms: [[[Item]]]) -> Bool {
+  (every room in rooms {
+    room.size > 0 and every line in room { line.size > 0 and room_of(line) == room_of(room[0]) }
+  })
+    and every later in 0..rooms.size {
+      every earlier in 0..later { room_of(rooms[earlier][0]) < room_of(rooms[later][0]) }
+    }
+}
+
+fn by_room(lines: [[Item]]) -> List<[[Item]]> {
+  proved require day_list.are_in_room_order(lines)
+  claim identical(result.flat_map(room => room), lines) and are_whole_rooms(result)
+
+  proof rooms_are_in_order(lines)
+  lines.chunks_by(line => line[0].room().key)
+}
+
+proof fn rooms_are_in_order(lines: [[Item]]) {
+  require day_list.are_in_room_order(lines)
+
+  spec runs = lines.chunks_by(line => line[0].room().key)
+  claim every run in runs { not room_of(run[0]) < room_of(lines[0]) }
+  claim every later in 0..runs.size {
+    every earlier in 0..later { room_of(runs[earlier][0]) < room_of(runs[later][0]) }
+  }
+
+  decreases lines.size
+
+  if lines.size > 0 {
+    rest = lines[runs[0].size..]
+    prove identical(runs, [lines[..runs[0].size]] + rest.chunks_by(line => line[0].room().key))
+    prove if rest.size > 0 { room_of(lines[0]) < room_of(rest[0]) }
+    rooms_are_in_order(rest)
+  }
+}
 
 fn visit(day: Day, lines: [[Item]], plan: Plan) -> Visit {
   from lines
+  claim identical(result.lines, lines)
 
   is_rush = plan.rushes.has((day, lines[0][0].room().key))
-  Visit { lines, costs: costs(lines, plan.efforts), is_rush }
+  costs = costs_of(lines, plan.efforts)
+  Visit { lines, costs, minutes: costs.sum(cost => cost.minutes()), is_rush }
 }
 
 // Returns the cost of each of one room's lines. A job that was declined includes nothing.
-fn costs(lines: [[Item]], efforts: Efforts) -> List<Cost> {
+fn costs_of(lines: [[Item]], efforts: Efforts) -> List<Cost> {
   to_do = lines.filter(line => not day_list.is_declined(line)).map(line => line[0].job.id)
   included = efforts.included_by(to_do)
-  lines.map(line => cost(line, included, efforts))
+  lines.map(line => cost_of(line, included, efforts))
 }
 
-fn cost(line: [Item], included: Set<Size>, efforts: Efforts) -> Cost {
+fn cost_of(line: [Item], included: Set<Size>, efforts: Efforts) -> Cost {
   if day_list.is_declined(line) { return :declined }
   job = line[0].job.id
   if included.has(job) { return :included }
@@ -90,16 +140,41 @@ fn cost(line: [Item], included: Set<Size>, efforts: Efforts) -> Cost {
 
 // Returns each attendant's rooms, in the order of their sheet.
 fn deal(rooms: [Visit], attendants: Size) -> List<List<Visit>> {
-  cuts = sharing.share(rooms.map(room => room.minutes()), attendants)
-  List.filled_by(attendants, at => rushes_first(rooms[cuts[at]..cuts[at + 1]]))
+  // Every room is on exactly one sheet.
+  claim result.size == attendants and is_permutation(result.flat_map(share => share), rooms)
+
+  // The sheets have runs of the rooms, and no other runs give the busiest attendant fewer minutes.
+  claim any sharing.share(_, _) returned cuts {
+    sharing.are_cuts(cuts, rooms.size, attendants)
+      and sharing.are_best(cuts, rooms.map(room => room.minutes))
+      and every at, share in result { is_permutation(share, rooms[cuts[at]..cuts[at + 1]]) }
+  }
+
+  cuts = sharing.share(rooms.map(room => room.minutes), attendants)
+  var shares = List<List<Visit>>()
+  for at in 0..attendants {
+    invariant shares.size == at
+      and is_permutation(shares.flat_map(share => share), rooms[..cuts[at]])
+    invariant every done, share in shares {
+      is_permutation(share, rooms[cuts[done]..cuts[done + 1]])
+    }
+
+    prove identical(rooms[..cuts[at + 1]], rooms[..cuts[at]] + rooms[cuts[at]..cuts[at + 1]])
+    shares.push(rushes_first(rooms[cuts[at]..cuts[at + 1]]))
+  }
+
+  shares
 }
 
 fn rushes_first(run: [Visit]) -> List<Visit> {
+  claim is_permutation(result, run)
+
+  proof permutation_partition(run, room => room.is_rush, room => not room.is_rush)
   run.filter(room => room.is_rush) + run.filter(room => not room.is_rush)
 }
 
 fn sheet(date: Str, name: Str, rooms: [Visit]) -> Text {
-  total = rooms.sum(room => room.minutes())
+  total = rooms.sum(room => room.minutes)
   lines = unicode.format_table(rooms.flat_map(room => room.rows()), [])
   "{date}: {printf.replace_control_chars(name)}, {total} min\n{lines}"
 }
