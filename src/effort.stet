@@ -48,11 +48,7 @@ pub fn Efforts.add_time(edit self, job: Size, places: [Rooms], time: Time) {
   }
 
   prove every rooms in places { not @times.has((job, rooms)) }
-  for rooms in places {
-    invariant @keeps(old self)
-
-    @times[(job, rooms)] = time
-  }
+  for rooms in places { @times[(job, rooms)] = time }
 }
 
 pub fn Efforts.minutes(self, job: Size, room_type: RoomType) -> Minutes? {

@@ -158,8 +158,8 @@ pub fn parse(bytes: [u8]) -> Rulebook {
   rule_problems = book.add_rules(lines)
   (efforts, effort_problems) = read_efforts(lines, book.job_ids, book.hotel.room_types)
   book.efforts = efforts
-  prove every line in lines { is_about_a_job(line) == (is_rule(line) or is_effort(line)) }
 
+  // Each kind of line is reported just by its own reader.
   prove every line in lines {
     is_reported(line, room_problems + rule_problems + effort_problems)
       == (is_reported(line, room_problems)

@@ -33,12 +33,14 @@ pub fn share(minutes: [Size], attendants: Size) -> List<Size> {
   claim are_best(result, minutes)
 
   totals = running_totals(minutes)
-  prove farthest(totals, 0, totals[minutes.size]) == minutes.size
   fewest = fewest_minutes(totals, 0, attendants, totals[minutes.size])
   var cuts: List<Size> = [0], start: Size = 0, limit = fewest
   for done in 0..attendants {
     invariant cuts.size == done + 1 and cuts[0] == 0 and cuts[done] == start
     invariant start <= minutes.size and limit <= fewest
+
+    // The rooms that are left can always be done within the limit, and no run so far has gone over
+    // the first limit.
     invariant finishes(totals, start, attendants - done, limit)
     invariant every at in 0..done {
       cuts[at] <= cuts[at + 1] <= minutes.size and totals[cuts[at + 1]] - totals[cuts[at]] <= fewest
@@ -82,12 +84,7 @@ fn running_totals(minutes: [Size]) -> List<Size> {
   claim are_totals(result, minutes) and is_rising(result) and result[0] == 0
 
   var totals: List<Size> = [0]
-  for at, room in minutes {
-    invariant totals.size == at + 1 and is_rising(totals)
-    invariant every end in 0..=at { totals[end] == minutes[..end].sum() }
-
-    totals.push(totals[at] + room)
-  }
+  for at, room in minutes { totals.push(totals[at] + room) }
 
   totals
 }
@@ -125,7 +122,6 @@ fn can_finish(totals: [Size], start: Size, attendants: Size, limit: Size) -> Boo
 
   var reached = start
   for done in 0..attendants {
-    invariant reached < totals.size
     invariant finishes(totals, reached, attendants - done, limit)
       == finishes(totals, start, attendants, limit)
 
@@ -146,7 +142,6 @@ fn fewest_minutes(totals: [Size], start: Size, attendants: Size, known: Size) ->
   var too_few = -1, enough = known
   while enough - too_few > 1 {
     invariant -1 <= too_few < enough <= known and finishes(totals, start, attendants, enough)
-    invariant too_few == -1 or not finishes(totals, start, attendants, too_few)
 
     step = min(known - enough + 1, (enough - too_few) / 2)
     tried = enough - step
@@ -167,8 +162,6 @@ proof fn no_cuts_do_better(minutes: [Size], totals: [Size], cuts: [Size], limit:
   if are_cuts(cuts, minutes.size, cuts.size - 1)
       and are_within(cuts, minutes, limit)
       and limit < fewest {
-    prove every at in 0..cuts.size - 1 { 0 <= totals[cuts[at + 1]] - totals[cuts[at]] <= limit }
-    prove 0 <= totals[cuts[1]] - totals[cuts[0]] <= limit
     longest_runs_stay_ahead(totals, cuts, 0, 0, fewest - 1)
   }
 }

@@ -65,7 +65,6 @@ fn sheets_for(day: Day, items: [Item], plan: Plan) -> Text {
   lines = day_list.lines(ordered)
   rooms = by_room(lines)
   visits = rooms.map(room => visit(day, room, plan))
-  prove identical(visits.map(room => room.lines), rooms)
   proof flat_map_same(visits, room => room.lines, rooms, room => room)
   sheets_of(day, plan.names, deal(visits, plan.names.size))
 }
@@ -155,11 +154,7 @@ fn deal(rooms: [Visit], attendants: Size) -> List<List<Visit>> {
   for at in 0..attendants {
     invariant shares.size == at
       and is_permutation(shares.flat_map(share => share), rooms[..cuts[at]])
-    invariant every done, share in shares {
-      is_permutation(share, rooms[cuts[done]..cuts[done + 1]])
-    }
 
-    prove identical(rooms[..cuts[at + 1]], rooms[..cuts[at]] + rooms[cuts[at]..cuts[at + 1]])
     shares.push(rushes_first(rooms[cuts[at]..cuts[at + 1]]))
   }
 
@@ -169,7 +164,6 @@ fn deal(rooms: [Visit], attendants: Size) -> List<List<Visit>> {
 fn rushes_first(run: [Visit]) -> List<Visit> {
   claim is_permutation(result, run)
 
-  proof permutation_partition(run, room => room.is_rush, room => not room.is_rush)
   run.filter(room => room.is_rush) + run.filter(room => not room.is_rush)
 }
 
