@@ -6,3 +6,9 @@ Change the sheets: every third night
 Replace towels: every other night
 Replace towels: daily in suites
 Full cleaning: at checkout
+
+Change the sheets: takes 8 minutes
+Replace towels: takes 3 minutes
+Full cleaning: takes 30 minutes
+Full cleaning: takes 45 minutes in suites
+Full cleaning: includes Change the sheets
