@@ -1,14 +1,14 @@
 # Notes
 
 ## Open questions about the spec
-- Is a guest who checks out of a room, and has a new stay in it from that day, "a different guest"? The ticket doesn't say, and two people can have one name. For now each stay is its own guest, as it is for the count of nights, so that room is a rush.
+- Who cleans a room that's left on a day off? The ticket says that no work is listed on a day off, but doesn't mention checkout jobs, and rule 5 says that they're listed on the day that the room is left. Dropping them, or putting them off, could give the next guest an uncleaned room. For now rule 5 wins: a day off on which a guest checks out or moves has a list and sheets, with just those checkout jobs.
 
 ## Rules that must always hold
-1. No guest waits longer for a repeating job than the rule for their room says, and the job isn't due sooner unless they declined it.
-2. A declined job is due again the next day, and later repeats count from the day it's done.
+1. No guest waits longer for a repeating job than the rule for their room says, except over days off, and the job doesn't fall due sooner unless they declined it.
+2. A declined job is due again the next working day, and later repeats count from the day it's done.
 3. A move doesn't restart or shift a guest's schedule, and the work is listed in the room that the guest has that day.
 4. A new guest starts a fresh count, whatever the last guest in that room did.
-5. Every room that a guest leaves, by a move or at checkout, gets its checkout jobs that day, and nobody can decline them.
+5. Every room that a guest leaves, by a move or at checkout, gets its checkout jobs that day, even on a day off, and nobody can decline them.
 6. A job is listed at most once for a room on a day, however many rules call for it.
 7. If a rule can't be understood, it's reported with its line, and no list is printed.
 8. In a file that lists its types, no room has a type outside that list.
@@ -16,6 +16,8 @@
 10. Every line of a day's list is on exactly one sheet, and a room's lines are all on the same one.
 11. No other way to cut a day's rooms into runs gives the busiest attendant fewer minutes.
 12. Without `--attendants`, `takes` and `includes` lines change no list.
+13. No repeating job is listed on a day off, and a day off holds one up only until the next working day.
+14. With no `days off` line, no day is off, so no job waits for one.
 
 ## Other rules that a user would notice
 - Days with no work are left out. If none has any, the program prints "No work is due."
@@ -23,6 +25,7 @@
 - Repeating work is due on the day of checkout too, unless its rule says `except at checkout`. A job that's declined on that day isn't due again.
 - After a move, the new room's interval applies to the nights since the job was last done, or since arrival. If they've already reached it, the job is due on the day of the move. So a suite's job for every third night falls on nights 4, 7 and 10 for a guest who moves into a suite on night 4.
 - A declined job waits while no rule calls for it in the guest's room, and is still owed if they move on to a room that has it.
+- A job that fell due on a day off is owed as a declined one is. So it's listed on the next working day even if the guest has moved to a room that has it less often, and it waits while no rule calls for it in their room. It's dropped if they check out first, or on that day under `except at checkout`.
 - A job that's due for two reasons is marked as declined only if it was declined for both, so a checkout job is still done.
 - Declining a job that isn't due, or is due only as a checkout job, changes nothing. If the line names the job and that day is among those asked for, it gets a warning on standard error that says which, and the lists are still printed.
 - Declining a job that no rule repeats is a mistake, and no job can be called "everything".
@@ -36,7 +39,8 @@
 - `every first` and `every 1st` are refused with `night` or `day`, and the message suggests `daily`. `every 1 night` and `every one night` mean daily.
 - A time's number is written in digits, or as a word up to ten. It can't have `except in`, and like a rule it can't name a type that has no rooms. One line may name a type twice, but a second line is a mistake even if its minutes are the same.
 - All that follows `includes` is one job's name, even if it has commas or "and". A full stop at the end is dropped, unless a job's name has it. Saying the same thing twice isn't a mistake.
-- A `takes` or `includes` line that's a mistake doesn't count against those below it. If none of a job's rules can be understood, then the lines that name that job are reported too.
+- The items of a `days off` line are separated as types are after `in`, and the line may end with a full stop. With a colon, it's read as a rule. Only weekdays' names count toward all seven, so dates can close the hotel for any length of time.
+- A `takes`, `includes` or `days off` line that's a mistake doesn't count against those below it. If none of a job's rules can be understood, then the lines that name that job are reported too.
 - With `--attendants`, a missing time is reported at each rule that needs it, once the rules file has no other mistakes. A job needs a time even where another always includes it.
 - Attendants' names are compared as jobs' are, so spacing, unseen characters and the style of an apostrophe don't make a new one. Each is printed as it was given, once it's trimmed.
 - A room whose lines count no minutes is shared out like any other. A guest who enters and leaves a room on one day doesn't make it a rush, unless another guest enters or leaves it too. `RUSH` comes one space after the room's name, in the same column.
