@@ -566,6 +566,33 @@ test "a move can make a rush, and a guest who stays no nights doesn't" with scen
   )
 }
 
+test "a second stay under the same name is a new guest, so its room is a rush" with scenarios {
+  rules = """
+    types are standard
+    rooms 101 to 103 are standard
+    Replace towels: daily
+    Full cleaning: at checkout
+    Replace towels: takes 3 minutes
+    Full cleaning: takes 30 minutes
+    """
+  stays = """
+    stay 2027-12-21 to 2027-12-24 in 101: Ben
+    stay 2027-12-21 to 2027-12-23 in 102: Ada
+    stay 2027-12-23 to 2027-12-25 in 102: Ada
+    """
+  expect_output(
+    rules,
+    stays,
+    "--on 2027-12-23 --attendants Ana",
+    """
+      Thursday 2027-12-23: Ana, 36 min
+        102 RUSH  [ ] Replace towels  3 min   Ada: night 2
+        102 RUSH  [ ] Full cleaning   30 min  Ada: checkout
+        101       [ ] Replace towels  3 min   Ben: night 2
+      """,
+  )
+}
+
 test "nine equal rooms among four go 3, 2, 2, 2, and each day is shared by itself" with scenarios {
   rules = "{two_types}Replace towels: daily\nReplace towels: takes 1 minute"
   stays = List.filled_by(9, at => {
