@@ -720,6 +720,31 @@ test "with no work, there are no sheets" with scenarios {
   expect_output(timed_rules(), ada_in_101, "--on 2027-01-04 --attendants Ana", "No work is due.")
 }
 
+const three_rooms = """
+  types are standard
+  rooms 101 to 103 are standard
+  Change the sheets: every third night
+
+  """
+
+const ada_in_december = "stay 2027-12-21 to 2027-12-24 in 101: Ada"
+
+test "a day off that's no date is refused" with scenarios {
+  expect_refusal("{three_rooms}days off are Sundays and 2027-02-30", ada_in_december, """
+    rules, line 4: expected a weekday, or a date such as 2027-01-31, but found "2027-02-30"
+        days off are Sundays and 2027-02-30
+    """)
+}
+
+test "the line that takes off the last weekday is refused" with scenarios {
+  rules = "days off are Mondays, Tuesdays, Wednesdays and Thursdays\n"
+    + "{three_rooms}days off are Fridays, Saturdays and Sundays"
+  expect_refusal(rules, ada_in_december, """
+    rules, line 5: this would take off all seven days of the week
+        days off are Fridays, Saturdays and Sundays
+    """)
+}
+
 test "an empty hotel has no work" with scenarios { expect_list(usual_rules, "", "No work is due.") }
 
 test "a bad rule is reported with its line, and no list is printed" with scenarios {
@@ -739,6 +764,8 @@ table Written | text: Str                 | is_bad: Bool {
   comment     | "# Dust: sometimes"       | false
   rule        | "Dust: daily in suites"   | false
   other_rule  | "Mop: at checkout"        | false
+  day_off     | "days off are Sundays"    | false
+  bad_day_off | "days off are often"      | true
   bad_timing  | "Dust: sometimes"         | true
   bad_type    | "Mop: daily in lofts"     | true
   no_colon    | "Dust daily"              | true

@@ -1,4 +1,6 @@
 // Reads the rules file. README.md has its grammar.
+import time
+import ./days_off { DayOff, DaysOff, NoWeekdayLeft, Weekday }
 import ./effort { Efforts, Minutes, Rooms, Time }
 import ./jobs { Interval, Job, Repeat, RoomType, Rule, Scope }
 import ./rooms { Declaration, Directory, Range, Room }
@@ -38,6 +40,7 @@ pub type Rulebook {
   rule_lines: List<RuleLine> = [],
   hotel: Hotel,
   pub readonly efforts: Efforts = Efforts(),
+  pub readonly days_off: DaysOff = DaysOff(),
 }
   // Each job has its own id and its own name, so the lists can't have one job under two ids.
   claim every at, job in @jobs {
@@ -158,16 +161,19 @@ pub fn parse(bytes: [u8]) -> Rulebook {
   rule_problems = book.add_rules(lines)
   (efforts, effort_problems) = read_efforts(lines, book.job_ids, book.hotel.room_types)
   book.efforts = efforts
+  (days_off, day_problems) = find_days_off(lines)
+  book.days_off = days_off
 
   // Each kind of line is reported just by its own reader.
   prove every line in lines {
-    is_reported(line, room_problems + rule_problems + effort_problems)
+    is_reported(line, room_problems + rule_problems + effort_problems + day_problems)
       == (is_reported(line, room_problems)
         or is_reported(line, rule_problems)
-        or is_reported(line, effort_problems))
+        or is_reported(line, effort_problems)
+        or is_reported(line, day_problems))
   }
 
-  source.fail_if_any(room_problems + rule_problems + effort_problems)
+  source.fail_if_any(room_problems + rule_problems + effort_problems + day_problems)
   book
 }
 
@@ -186,6 +192,11 @@ fn is_type_list(line: Line) -> Bool {
   not is_about_a_job(line) and words.eat("types are")
 }
 
+fn is_days_off(line: Line) -> Bool {
+  var words = Words(line.text)
+  not is_about_a_job(line) and words.eat("days off are")
+}
+
 fn read_hotel(lines: [Line]) -> (Hotel, List<Problem>) {
   claim every line in lines {
     is_about_a_job(line) or result.0.follows(line) or is_reported(line, result.1)
@@ -197,7 +208,7 @@ fn read_hotel(lines: [Line]) -> (Hotel, List<Problem>) {
   (type_list, list_problems) = find_type_list(lines)
   var hotel = Hotel { type_list }, problems = list_problems
   for line in lines {
-    if is_about_a_job(line) or is_type_list(line) { continue }
+    if is_about_a_job(line) or is_type_list(line) or is_days_off(line) { continue }
     hotel.add_rooms(read_rooms(line.text), line) catch mistake {
       problems.push(Problem { line, message: mistake.message })
     }
@@ -418,8 +429,8 @@ fn eat_separator(edit words: Words) -> Bool {
   words.eat(", and") or words.eat(",") or words.eat("and")
 }
 
-// What follows a line's colon may end with a full stop.
-fn words_of(after_colon: Str) -> Words { Words(source.as_seen(after_colon).trim_suffix(".")) }
+// Returns the words of a line, or of what follows its colon. It may end with a full stop.
+fn words_of(text: Str) -> Words { Words(source.as_seen(text).trim_suffix(".")) }
 
 data NamedRule { name: Text, rule: Rule }
 
@@ -633,4 +644,40 @@ fn add_effort(edit efforts: Efforts, effort: Effort, line: Int) {
       }
     }
   }
+}
+
+fn find_days_off(lines: [Line]) -> (DaysOff, List<Problem>) {
+  var days_off = DaysOff(), problems = List<Problem>()
+  for line in lines {
+    if not is_days_off(line) { continue }
+    days_off.add(read_days_off(line.text)) catch e {
+      message: Text = match e {
+        Mistake(mistake) => mistake.message
+        NoWeekdayLeft(_) => "this would take off all seven days of the week"
+      }
+
+      problems.push(Problem { line, message })
+    }
+  }
+
+  (days_off, problems)
+}
+
+// Reads a line such as "days off are Sundays, 2027-12-24 and 2028-01-01".
+fn read_days_off(text: Str) -> List<DayOff> {
+  var words = words_of(text), found = List<DayOff>()
+  for keyword in ["days", "off", "are"] { words.need(keyword) }
+  loop {
+    found.push(words.read("a weekday, or a date such as 2027-01-31", word => parse_day_off(word)))
+    if not eat_separator(edit words) { break }
+  }
+
+  words.need_end()
+  found
+}
+
+// Reads "Sunday", "Sundays" or "2027-12-24".
+fn parse_day_off(word: Str) -> DayOff? {
+  if time.Date.parse(word) is some(date) { return :once(date.day_number()) }
+  :weekly(try Weekday.from_name(word.lower_ascii().trim_suffix("s")))
 }

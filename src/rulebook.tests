@@ -210,6 +210,7 @@ test "any rule that has lost its colon is refused, even if it starts as a rooms 
     "Room carpets are vacuumed",
     "rooms 401 are aired out",
     "Types are checked",
+    "Days off are checked",
   )
   for text, _ in readme_rules() {
     for line in ["{job} {text}", "{job} {text.upper_ascii()}."] {
@@ -224,6 +225,7 @@ test "a comment at the end of any line is refused" {
     "rooms 401 are suites",
     "rooms 401 are big lofts.",
     "types are standard rooms, suites",
+    "days off are Sundays",
   ]
   for line in lines + readme_rules().keys().map(text => "Job: {text}") {
     expect (line, problems_in("{hotel}{line}{comment}").map(problem => problem.0)) == (line, [3])
@@ -355,4 +357,64 @@ test "jobs include others through any chain, and just the lines that close a cir
       expect efforts.included_by([job]).has(part) == includes.has((job, part))
     }
   }
+}
+
+// Takes a rules file, and returns its days off in the two weeks from Monday 2027-12-20, as x.
+fn fortnight(text: Str) -> Text {
+  days_off = parse(text).days_off
+  monday = time.Date { year: 2027, month: 12, day: 20 }.day_number()
+  List.filled_by(14, at => if days_off.has(monday + at) { "x" } else { "." }).join("")
+}
+
+test fortnight {
+  ""                            => ".............."
+  "days off are Sundays"        => "......x......x"
+  "DAYS  Off are monday."       => "x......x......"
+  "days off are Saturday, 2027-12-24 and 2027-12-28" => "....xx..x...x."
+  "days off are Tuesdays,WEDNESDAYS, and 2027-12-20." => "xxx.....xx...."
+  "days off are Fridays and Friday, 2027-12-24" => "....x......x.."
+  "days off are Thursday\nMop: daily\ndays off are Sunday" => "...x..x...x..x"
+  "days off are 2026-12-24"     => ".............."
+  "Days off are Sundays: daily" => ".............."
+}
+
+test "days off that can't be understood are reported" {
+  item = each("Sun", "Sundayss", "Sunday's", "weekends", "2027-02-30", "2027-1-1", "12-25", ",")
+  expected = "expected a weekday, or a date such as 2027-01-31"
+  (items, message) = each(
+    ("", "{expected}"),
+    ("Sundays and", "{expected}"),
+    ("{item}", "{expected}, but found \"{item}\""),
+    ("Mondays, {item} and Fridays", "{expected}, but found \"{item}\""),
+    ("Saturdays Sundays", "expected nothing more, but found \"Sundays\""),
+    ("2027-12-24 to 2027-12-26", "expected nothing more, but found \"to\""),
+  )
+  expect problems_in("{hotel}days off are {items}") == [(3, message)]
+}
+
+type Weekdays = List<Weekday> where it.size > 0
+
+test "weekdays add up, and just the lines that would take off all seven are reported" (
+  lines: List<Weekdays>,
+) {
+  var off = Set<Weekday>(), all_lines = "", good_lines = "", refused = List<Int>()
+  for at, weekdays in lines {
+    line = "days off are {weekdays.map(weekday => "{weekday.name}").join(", ")}\n"
+    all_lines.add(line)
+    if off.union(Set.of(weekdays)).size == 7 {
+      refused.push(at + 1)
+    } else {
+      off.extend(weekdays)
+      good_lines.add(line)
+    }
+  }
+
+  expect problems_in(all_lines).map(problem => problem.0) == refused
+  week = Weekday.all.map(weekday => if off.has(weekday) { "x" } else { "." }).join("")
+  expect fortnight(good_lines) == week.repeat(2)
+}
+
+test "dates don't count toward the seven weekdays" {
+  six = "days off are Mondays, Tuesdays, Wednesdays, Thursdays, Fridays and Saturdays"
+  expect fortnight("{six}\ndays off are 2027-12-26") == "xxxxxxxxxxxxx."
 }
