@@ -2,6 +2,7 @@
 import time
 import unicode
 import zone
+import ./days_off { DaysOff }
 import ./jobs { Job }
 import ./rooms { Room, RoomKey }
 import ./stays { Day, Stay }
@@ -47,63 +48,63 @@ spec fn has_task(by_day: ByDay, stay: Stay, job: Job, task: Task) -> Bool {
 }
 
 // Whether it has all the work that the job calls for in the stay, on the period's days.
-spec fn has_work(by_day: ByDay, stay: Stay, job: Job, period: Period) -> Bool {
+spec fn has_work(by_day: ByDay, stay: Stay, job: Job, days_off: DaysOff, period: Period) -> Bool {
   every task: Task {
-    if work.is_due(task, stay, job) and period.includes(task.day) {
+    if work.is_due(task, stay, job, days_off) and period.includes(task.day) {
       has_task(by_day, stay, job, task)
     }
   }
 }
 
 // Whether the item is work that one of the jobs calls for in one of the stays.
-spec fn Item.is_called_for(self, jobs: [Job], stays: [Stay]) -> Bool {
+spec fn Item.is_called_for(self, jobs: [Job], days_off: DaysOff, stays: [Stay]) -> Bool {
   (any stay in stays { identical(stay, @stay) })
     and (any job in jobs { identical(job, @job) })
-    and work.is_due(@task, @stay, @job)
+    and work.is_due(@task, @stay, @job, days_off)
 }
 
-pub fn gather(jobs: [Job], stays: [Stay], period: Period) -> ByDay {
+pub fn gather(jobs: [Job], days_off: DaysOff, stays: [Stay], period: Period) -> ByDay {
   // Every item is work that's due, and is under its own day, which is in the period.
   claim every day, items in result {
-    period.includes(day)
-      and items.size > 0
-      and every item in items { item.task.day == day and item.is_called_for(jobs, stays) }
+    period.includes(day) and items.size > 0 and every item in items {
+      item.task.day == day and item.is_called_for(jobs, days_off, stays)
+    }
   }
 
   // No work in the period is left out.
   claim every stay in stays {
-    every job in jobs { has_work(result, stay, job, period) }
+    every job in jobs { has_work(result, stay, job, days_off, period) }
   }
 
   var by_day = ByDay()
   for done, stay in stays {
     // Work that has been gathered stays there, since add_work only adds to a day's items.
     invariant every earlier in stays[..done] {
-      every job in jobs { has_work(by_day, earlier, job, period) }
+      every job in jobs { has_work(by_day, earlier, job, days_off, period) }
     }
 
     if not period.touches(stay.arrival(), stay.departure()) { continue }
     for jobs_done, job in jobs {
       invariant every earlier in stays[..done] {
-        every other in jobs { has_work(by_day, earlier, other, period) }
+        every other in jobs { has_work(by_day, earlier, other, days_off, period) }
       }
 
-      invariant every other in jobs[..jobs_done] { has_work(by_day, stay, other, period) }
+      invariant every other in jobs[..jobs_done] { has_work(by_day, stay, other, days_off, period) }
 
-      add_work(edit by_day, stay, job, period)
+      add_work(edit by_day, stay, job, days_off, period)
     }
   }
 
   by_day
 }
 
-fn add_work(edit by_day: ByDay, stay: Stay, job: Job, period: Period) {
+fn add_work(edit by_day: ByDay, stay: Stay, job: Job, days_off: DaysOff, period: Period) {
   from stay, job
   require period.touches(stay.arrival(), stay.departure())
-  claim has_work(by_day, stay, job, period)
+  claim has_work(by_day, stay, job, days_off, period)
   claim every day, items in old by_day { by_day.get(day) is some(now) and items.is_prefix_of(now) }
 
-  tasks = work.tasks_until(stay, job, period.last_day_of(stay))
+  tasks = work.tasks_until(stay, job, days_off, period.last_day_of(stay))
   for done, task in tasks {
     invariant every earlier in tasks[..done] {
       if period.includes(earlier.day) { has_task(by_day, stay, job, earlier) }
@@ -119,6 +120,7 @@ fn add_work(edit by_day: ByDay, stay: Stay, job: Job, period: Period) {
 // and whatever other days are listed.
 pub proof fn work_ignores_other_stays_and_days(
   jobs: [Job],
+  days_off: DaysOff,
   stays: [Stay],
   period: Period,
   at: Size,
@@ -126,8 +128,8 @@ pub proof fn work_ignores_other_stays_and_days(
   task: Task,
 ) {
   require at < stays.size, job < jobs.size, period.includes(task.day)
-  claim has_task(gather(jobs, stays, period), stays[at], jobs[job], task) == has_task(
-    gather(jobs, [stays[at]], Period { first: none, last: none }),
+  claim has_task(gather(jobs, days_off, stays, period), stays[at], jobs[job], task) == has_task(
+    gather(jobs, days_off, [stays[at]], Period { first: none, last: none }),
     stays[at],
     jobs[job],
     task,

@@ -98,7 +98,7 @@ fn run(options: Options) {
   claim if succeeds {
     any rulebook.parse(_) returned book {
       any stay_file.parse(_, _) returned guests {
-        by_day = day_list.gather(book.jobs, guests.stays, options.period())
+        by_day = day_list.gather(book.jobs, book.days_off, guests.stays, options.period())
         days = day_list.listed_days(by_day)
         if options.attendants is some(list) {
           any print_sheets(plan: plan) returned _ {
@@ -115,7 +115,7 @@ fn run(options: Options) {
   }
 
   // No day after those is worked out, so a far-off checkout costs nothing.
-  claim before work.conditions_on(_, _, day) {
+  claim before work.conditions_on(_, _, _, day) {
     if options.period().last is some(last) { day <= last }
   }
 
@@ -133,11 +133,11 @@ fn run(options: Options) {
   guests = stay_file.parse(stays_bytes, book) catch e { fail rejection(options.stays, e) }
 
   period = options.period()
-  for warning in warnings.idle_declines(guests, book.jobs, period) {
+  for warning in warnings.idle_declines(guests, book, period) {
     io.print_error(warning.describe(options.stays.text()))
   }
 
-  by_day = day_list.gather(book.jobs, guests.stays, period)
+  by_day = day_list.gather(book.jobs, book.days_off, guests.stays, period)
   days = day_list.listed_days(by_day)
   {
     if options.attendants is some(list) {

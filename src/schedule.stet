@@ -5,10 +5,13 @@ import ./jobs { Interval }
 // All that the schedule knows about one job on one day. It doesn't know the room or the date, so
 // neither a move nor an earlier guest can disturb the count. `interval` is none if no rule asks for
 // the job in that day's room.
-pub data Conditions { interval: Interval?, is_declined: Bool = false }
+pub data Conditions { interval: Interval?, is_declined: Bool = false, is_day_off: Bool = false }
 
-// `:done` means that the job is due and wasn't declined, so it's taken to be done that day.
-pub type Status = not_due | done | declined
+// `:done` means that the job is due and wasn't declined, so it's taken to be done that day. `:held`
+// means that it would be due, but it's a day off, so it's neither listed nor declined.
+pub type Status = not_due | done | declined | held
+
+pub fn Status.is_due(self) -> Bool { self is :done | :declined }
 
 // The nights from arrival, or from when the job was last done, to the day after these days.
 pub spec fn nights_waited(days: [Status]) -> Int {
@@ -18,15 +21,16 @@ pub spec fn nights_waited(days: [Status]) -> Int {
   if last is :done { 1 } else { nights_waited(days[..days.size - 1]) + 1 }
 }
 
-// Whether the job was declined the last time that it was due.
+// Whether the job was declined or held the last time that it fell due.
 pub spec fn is_owed(days: [Status]) -> Bool {
   last = days.last() else return false
-  last is :declined or (last is :not_due and is_owed(days[..days.size - 1]))
+  last is :declined | :held or (last is :not_due and is_owed(days[..days.size - 1]))
 }
 
 pub spec fn status_after(earlier: [Status], today: Conditions) -> Status {
   interval = today.interval else return :not_due
   if not is_owed(earlier) and nights_waited(earlier) < interval { return :not_due }
+  if today.is_day_off { return :held }
   if today.is_declined { :declined } else { :done }
 }
 
@@ -44,10 +48,20 @@ pub fn statuses(days: [Conditions]) -> List<Status> {
   for today in days {
     invariant waited == nights_waited(found) and was_put_off == is_owed(found)
 
-    is_due = today.interval is some(interval) and (was_put_off or waited >= interval)
-    found.push(if not is_due { :not_due } else if today.is_declined { :declined } else { :done })
-    if is_due { was_put_off = today.is_declined }
-    waited = if is_due and not today.is_declined { 1 } else { waited + 1 }
+    falls_due = today.interval is some(interval) and (was_put_off or waited >= interval)
+    status: Status = if not falls_due {
+      :not_due
+    } else if today.is_day_off {
+      :held
+    } else if today.is_declined {
+      :declined
+    } else {
+      :done
+    }
+
+    found.push(status)
+    if falls_due { was_put_off = status is not :done }
+    waited = if status is :done { 1 } else { waited + 1 }
   }
 
   found
@@ -76,10 +90,11 @@ pub proof fn same_days_have_the_same_statuses(
 pub proof fn a_declined_job_is_due_the_next_day(found: [Status], days: [Conditions], night: Int) {
   require is_schedule(found, days), 0 < night < days.size
   require found[night - 1] is :declined, days[night].interval is not none
-  claim found[night] is not :not_due
+  claim if days[night].is_day_off { found[night] is :held } else { found[night].is_due() }
 }
 
-// If a job isn't due, then the guest arrived or had it done more recently than the rule asks.
+// If a job isn't due on a working day, then the guest arrived or had it done more recently than the
+// rule asks. Days off count among the nights.
 pub proof fn nobody_waits_too_long(
   found: [Status],
   days: [Conditions],
@@ -87,12 +102,12 @@ pub proof fn nobody_waits_too_long(
   interval: Interval,
 ) {
   require is_schedule(found, days), interval <= night < days.size
-  require days[night].interval == interval, found[night] is :not_due
+  require days[night].interval == interval, not days[night].is_day_off, not found[night].is_due()
   claim any earlier in night - interval + 1..night { found[earlier] is :done }
 }
 
-// From arrival, or from a day when the job was done, it's due at exactly each multiple of the
-// interval, for as long as the interval is the same and the guest doesn't decline.
+// From arrival, or from a day when the job was done, it falls due at exactly each multiple of the
+// interval, for as long as the interval is the same and it's neither declined nor held.
 pub proof fn repeats_count_from_when_it_was_done(
   found: [Status],
   days: [Conditions],
@@ -103,8 +118,9 @@ pub proof fn repeats_count_from_when_it_was_done(
   require is_schedule(found, days), 0 <= start < night < days.size
   require start == 0 or found[start] is :done
   require every at in start + 1..=night { days[at].interval == interval }
-  require every at in start + 1..night { found[at] is not :declined }
+  require every at in start + 1..night { found[at] is :not_due | :done }
   claim (found[night] is not :not_due) == ((night - start) % interval == 0)
+  claim if found[night] is :held { days[night].is_day_off }
 
   count_wraps(found, days, start, night, interval)
 }
@@ -119,7 +135,7 @@ proof fn count_wraps(
   require is_schedule(found, days), 0 <= start < night < days.size
   require start == 0 or found[start] is :done
   require every at in start + 1..night { days[at].interval == interval }
-  require every at in start + 1..night { found[at] is not :declined }
+  require every at in start + 1..night { found[at] is :not_due | :done }
   claim not is_owed(found[..night])
   claim nights_waited(found[..night]) == (night - start - 1) % interval + 1
 

@@ -1,6 +1,5 @@
 // Finds lines of either file that are allowed, but are likely to be slips.
 import ./day_list { Period }
-import ./jobs { Job }
 import ./rulebook { Rulebook }
 import ./source { Problem }
 import ./stay_file { StayFile }
@@ -25,15 +24,15 @@ pub fn unnamed_types(book: Rulebook) -> List<Problem> {
 
 // Declining a job that isn't due may be a wrong date. It isn't an error, since a change to the
 // rules can make it true of old lines, and that mustn't stop today's list.
-pub fn idle_declines(file: StayFile, jobs: [Job], period: Period) -> List<Problem> {
+pub fn idle_declines(file: StayFile, book: Rulebook, period: Period) -> List<Problem> {
   listed = file.named_declines.filter(decline => period.has(decline.day))
   var found = List<Problem>()
   for (stay_at, job_id), declines in listed.group_by(decline => (decline.stay, decline.job)) {
     stay = file.stays[stay_at]
-    job = jobs[job_id]
-    statuses = work.statuses_until(stay, job, period.last_day_of(stay))
+    job = book.jobs[job_id]
+    statuses = work.statuses_until(stay, job, book.days_off, period.last_day_of(stay))
     for decline in declines {
-      if statuses[decline.day - stay.arrival()] is :not_due {
+      if not statuses[decline.day - stay.arrival()].is_due() {
         is_at_checkout = work.checkouts(stay, job).any(task => task.day == decline.day)
         why = if is_at_checkout { "is a checkout job" } else { "isn't due" }
         message = "warning: \"{job.name}\" {why} that day, so this changes nothing"

@@ -1,4 +1,5 @@
 // The work that one job calls for in one stay.
+import ./days_off { DaysOff }
 import ./jobs { Job }
 import ./schedule { Conditions, Status }
 import ./stays { Day, Decline, Stay }
@@ -9,7 +10,7 @@ pub type Reason = repeat | catch_up | declined | checkout | move_out
 // `leg` is the part of the stay whose room the work is in.
 pub data Task { day: Day, leg: Size, reason: Reason }
 
-pub fn conditions_on(stay: Stay, job: Job, day: Day) -> Conditions {
+pub fn conditions_on(stay: Stay, job: Job, days_off: DaysOff, day: Day) -> Conditions {
   require stay.arrival() <= day <= stay.departure()
 
   // A day follows the rules for the room that the guest has then, and their declines of this job.
@@ -29,48 +30,51 @@ pub fn conditions_on(stay: Stay, job: Job, day: Day) -> Conditions {
   Conditions {
     interval: job.interval(room.room_type, is_checkout_day: day == stay.departure()),
     is_declined: stay.declines.has(Decline { job: job.id, day }),
+    is_day_off: days_off.has(day),
   }
 }
 
-fn conditions(stay: Stay, job: Job, last: Day) -> List<Conditions> {
+fn conditions(stay: Stay, job: Job, days_off: DaysOff, last: Day) -> List<Conditions> {
   require stay.arrival() <= last <= stay.departure()
   claim result.size == last - stay.arrival() + 1
-  claim every night, today in result { today == conditions_on(stay, job, stay.arrival() + night) }
+  claim every night, today in result {
+    today == conditions_on(stay, job, days_off, stay.arrival() + night)
+  }
 
   days = last - stay.arrival() + 1
-  List.filled_by(days, night => conditions_on(stay, job, stay.arrival() + night))
+  List.filled_by(days, night => conditions_on(stay, job, days_off, stay.arrival() + night))
 }
 
 // Returns the job's status on each day from arrival to `last`.
-pub fn statuses_until(stay: Stay, job: Job, last: Day) -> List<Status> {
+pub fn statuses_until(stay: Stay, job: Job, days_off: DaysOff, last: Day) -> List<Status> {
   require stay.arrival() <= last <= stay.departure()
-  claim schedule.is_schedule(result, conditions(stay, job, last))
+  claim schedule.is_schedule(result, conditions(stay, job, days_off, last))
 
-  schedule.statuses(conditions(stay, job, last))
+  schedule.statuses(conditions(stay, job, days_off, last))
 }
 
 // The job's status on each day from arrival to checkout.
-spec fn statuses(stay: Stay, job: Job) -> List<Status> {
-  statuses_until(stay, job, stay.departure())
+spec fn statuses(stay: Stay, job: Job, days_off: DaysOff) -> List<Status> {
+  statuses_until(stay, job, days_off, stay.departure())
 }
 
 // Stopping before checkout doesn't change the days up to there.
-proof fn later_days_change_nothing(stay: Stay, job: Job, last: Day) {
+proof fn later_days_change_nothing(stay: Stay, job: Job, days_off: DaysOff, last: Day) {
   require stay.arrival() <= last <= stay.departure()
-  claim statuses_until(stay, job, last).is_prefix_of(statuses(stay, job))
+  claim statuses_until(stay, job, days_off, last).is_prefix_of(statuses(stay, job, days_off))
 
   schedule.same_days_have_the_same_statuses(
-    statuses_until(stay, job, last),
-    conditions(stay, job, last),
-    statuses(stay, job),
-    conditions(stay, job, stay.departure()),
+    statuses_until(stay, job, days_off, last),
+    conditions(stay, job, days_off, last),
+    statuses(stay, job, days_off),
+    conditions(stay, job, days_off, stay.departure()),
     last - stay.arrival() + 1,
   )
 }
 
 // Among rooms that have the same rules for a job, it makes no difference where or when a guest
 // moves.
-pub proof fn a_move_keeps_the_schedule(moved: Stay, settled: Stay, job: Job) {
+pub proof fn a_move_keeps_the_schedule(moved: Stay, settled: Stay, job: Job, days_off: DaysOff) {
   require settled.legs.size == 1, moved.declines == settled.declines
   require moved.arrival() == settled.arrival(), moved.departure() == settled.departure()
   require every leg in moved.legs {
@@ -80,9 +84,10 @@ pub proof fn a_move_keeps_the_schedule(moved: Stay, settled: Stay, job: Job) {
     }
   }
 
-  claim statuses(moved, job) == statuses(settled, job)
+  claim statuses(moved, job, days_off) == statuses(settled, job, days_off)
 
-  prove conditions(moved, job, moved.departure()) == conditions(settled, job, moved.departure())
+  prove conditions(moved, job, days_off, moved.departure())
+    == conditions(settled, job, days_off, moved.departure())
 }
 
 // Whether the task is one of the repeats in this schedule, in the room that the guest has that day.
@@ -109,27 +114,27 @@ spec fn is_checkout(task: Task, stay: Stay, job: Job) -> Bool {
 }
 
 // Whether the job calls for this task in this stay. No other stay has a say in it.
-pub spec fn is_due(task: Task, stay: Stay, job: Job) -> Bool {
-  is_repeat(task, stay, statuses(stay, job)) or is_checkout(task, stay, job)
+pub spec fn is_due(task: Task, stay: Stay, job: Job, days_off: DaysOff) -> Bool {
+  is_repeat(task, stay, statuses(stay, job, days_off)) or is_checkout(task, stay, job)
 }
 
 // Returns all the work that the job calls for in the stay, from arrival to `last`.
-pub fn tasks_until(stay: Stay, job: Job, last: Day) -> List<Task> {
+pub fn tasks_until(stay: Stay, job: Job, days_off: DaysOff, last: Day) -> List<Task> {
   require stay.arrival() <= last <= stay.departure()
   claim every task: Task {
-    result.has(task) == (is_due(task, stay, job) and task.day <= last)
+    result.has(task) == (is_due(task, stay, job, days_off) and task.day <= last)
   }
 
-  proof later_days_change_nothing(stay, job, last)
-  repeats(stay, job, last) + checkouts(stay, job).filter(task => task.day <= last)
+  proof later_days_change_nothing(stay, job, days_off, last)
+  repeats(stay, job, days_off, last) + checkouts(stay, job).filter(task => task.day <= last)
 }
 
-fn repeats(stay: Stay, job: Job, last: Day) -> List<Task> {
+fn repeats(stay: Stay, job: Job, days_off: DaysOff, last: Day) -> List<Task> {
   require stay.arrival() <= last <= stay.departure()
 
   // There's a task for just the days when the job is due, in the room that the guest has then.
-  claim every night, status in statuses_until(stay, job, last) {
-    (status is not :not_due) == result.any(task => task.day == stay.arrival() + night)
+  claim every night, status in statuses_until(stay, job, days_off, last) {
+    status.is_due() == result.any(task => task.day == stay.arrival() + night)
   }
 
   claim every task in result {
@@ -138,21 +143,21 @@ fn repeats(stay: Stay, job: Job, last: Day) -> List<Task> {
   }
 
   claim every task: Task {
-    result.has(task) == is_repeat(task, stay, statuses_until(stay, job, last))
+    result.has(task) == is_repeat(task, stay, statuses_until(stay, job, days_off, last))
   }
 
-  found = statuses_until(stay, job, last)
+  found = statuses_until(stay, job, days_off, last)
   var tasks = List<Task>()
   for night, status in found {
     invariant every earlier in 0..night {
-      if found[earlier] is not :not_due { tasks.any(task => task.day == stay.arrival() + earlier) }
+      if found[earlier].is_due() { tasks.any(task => task.day == stay.arrival() + earlier) }
     }
 
     invariant every task: Task {
       tasks.has(task) == (is_repeat(task, stay, found) and task.day < stay.arrival() + night)
     }
 
-    if status is :not_due { continue }
+    if not status.is_due() { continue }
     day: Day = stay.arrival() + night
     reason: Reason = if status is :declined {
       :declined
@@ -169,6 +174,7 @@ fn repeats(stay: Stay, job: Job, last: Day) -> List<Task> {
 }
 
 // A room that's left in a move needs its checkout jobs too, before another guest can have it.
+// That's so even on a day off.
 pub fn checkouts(stay: Stay, job: Job) -> List<Task> {
   claim every at, leg in stay.legs {
     job.has_checkout_rule(leg.room.room_type) == result.any(task => task.leg == at)

@@ -14,14 +14,14 @@ test "the night count and a shift follow the guest to a new room" {
   stay.decline(0, 13)
   stay.move(14, room(102), 2)
   stay.move(18, room(301), 3)
-  expect describe(stay, repeats(stay, job_with(:repeating(Repeat { nights: 3 })), 21))
+  expect describe(stay, repeats(stay, job_with(:repeating(Repeat { nights: 3 })), DaysOff(), 21))
     == "13 101 declined, 14 102 catch_up, 17 102 repeat, 20 301 repeat"
 }
 
 test "declining one job doesn't shift another" {
   var stay = stay_in(101, 10, 14)
   stay.decline(1, 12)
-  expect describe(stay, repeats(stay, job_with(:repeating(Repeat { nights: 2 })), 14))
+  expect describe(stay, repeats(stay, job_with(:repeating(Repeat { nights: 2 })), DaysOff(), 14))
     == "12 101 repeat, 14 101 repeat"
 }
 
@@ -31,7 +31,7 @@ test "a job for suites is due only while the guest is in one" {
   stay.move(14, room(102), 3)
   expect describe(
     stay,
-    repeats(stay, job_with(:repeating(Repeat { nights: 1 }), :only([suite])), 16),
+    repeats(stay, job_with(:repeating(Repeat { nights: 1 }), :only([suite])), DaysOff(), 16),
   ) == "12 301 repeat, 13 301 repeat"
 }
 
