@@ -2,7 +2,9 @@
 import random
 import sim
 import server/scenarios { CommandResult, run_command, start_command, write_file }
-import ./model_hotel { Chore, Efforts, Hotel, Kind, Kinds, Place, Policy, Step, Time, Where, date }
+import ./model_hotel {
+  Chore, Closure, Closures, Efforts, Hotel, Kind, Kinds, Place, Policy, Step, Time, Where, date,
+}
 
 const usual_rules = """
   types are standard rooms and suites
@@ -1051,13 +1053,7 @@ test "they match for every timing of a decline and a move between types of room"
 
 type FewSteps = List<Step> where it.size <= 16
 
-test "any day or range of days has just its part of the model's lists" (
-  policies: [Policy; 4],
-  steps: FewSteps,
-  seed: u64,
-) with scenarios {
-  hotel = Hotel.after(policies, steps)
-  order = hotel.shuffled_guests(seed)
+fn expect_same_periods(hotel: Hotel, order: [Int]) {
   with_files(hotel.rules_file(), hotel.stay_file(order), () => {
     // These include a day before the first arrival, and one after the last checkout.
     for day in -1..=hotel.today { expect_days(hotel, order, "--on {date(day)}", day, day) }
@@ -1068,6 +1064,15 @@ test "any day or range of days has just its part of the model's lists" (
     expect_days(hotel, order, "--to {date(last)}", -1, last)
     expect_days(hotel, order, "--from {date(first)} --to {date(last)}", first, last)
   })
+}
+
+test "any day or range of days has just its part of the model's lists" (
+  policies: [Policy; 4],
+  steps: FewSteps,
+  seed: u64,
+) with scenarios {
+  hotel = Hotel.after(policies, steps)
+  expect_same_periods(hotel, hotel.shuffled_guests(seed))
 }
 
 type FewAttendants = Int where 1 <= it <= 4
@@ -1101,8 +1106,7 @@ test "the sheets match the model's, and its times change no list" (
 }
 
 // Generated steps seldom fill the hotel, or have a room change hands within a day.
-test "they match in a busy hotel" (efforts: Efforts, attendants: FewAttendants, seed: u64)
-    with scenarios {
+fn busy_hotel(seed: u64, closures: [Closure] = []) -> Hotel {
   policies = [
     Policy { chore: :towels, when: :repeating(1, false), rooms: :anywhere },
     Policy { chore: :sheets, when: :repeating(2, false), rooms: :anywhere },
@@ -1116,7 +1120,12 @@ test "they match in a busy hotel" (efforts: Efforts, attendants: FewAttendants, 
     steps.push(choices[rng.below(5)])
   }
 
-  hotel = Hotel.after(policies, steps)
+  Hotel.after(policies, steps, closures)
+}
+
+test "they match in a busy hotel" (efforts: Efforts, attendants: FewAttendants, seed: u64)
+    with scenarios {
+  hotel = busy_hotel(seed)
   expect_same_sheets(hotel, hotel.shuffled_guests(seed), efforts, attendants)
 }
 
@@ -1136,4 +1145,43 @@ test "just the rules that lack a time somewhere are reported, and only for sheet
     expect (outcome.exit_code, outcome.stdout)
       == if expected.is_empty() { (0, "No work is due.\n") } else { (1, "") }
   })
+}
+
+test "with days off, any day or range of days has the model's lists" (
+  policies: [Policy; 4],
+  steps: FewSteps,
+  closures: Closures,
+  seed: u64,
+) with scenarios {
+  hotel = Hotel.after(policies, steps, closures)
+  expect_same_periods(hotel, hotel.shuffled_guests(seed))
+}
+
+test "with days off, a busy hotel has the model's lists and sheets" (
+  closures: Closures,
+  efforts: Efforts,
+  attendants: FewAttendants,
+  seed: u64,
+) with scenarios {
+  hotel = busy_hotel(seed, closures)
+  expect_same_sheets(hotel, hotel.shuffled_guests(seed), efforts, attendants)
+}
+
+// Generated steps seldom hold a job over a day off and then move to a room with other rules.
+test "the lists match for every timing of a day off around a decline and a move" with scenarios {
+  elsewhere: Where = if each(true, false) { :except([:suites]) } else { :only([:suites]) }
+  policies = [
+    Policy { chore: :towels, when: :repeating(each(1, 2), false), rooms: :only([:suites]) },
+    Policy { chore: :towels, when: :repeating(4, true), rooms: elsewhere },
+  ]
+  steps = [
+    Step.wait(2),
+    :decline(:lower_suite, :towels),
+    :wait(each(1, 2, 3)),
+    :move(:lower_suite, :ten),
+    :wait(3),
+    :move(:ten, :lower_suite),
+    :wait(2),
+  ]
+  expect_same_lists(Hotel.after(policies, steps, [:weekly(each(0..7))]), [0, 1])
 }

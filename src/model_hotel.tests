@@ -29,6 +29,23 @@ pub type Kinds = List<Kind> where 1 <= it.size <= 3
 pub type Where = anywhere | only(Kinds) | except(Kinds)
 pub data Policy { chore: Chore, when: When, rooms: Where }
 
+// Days are numbered as they are for `date`. Six of these can't take off the whole week.
+pub type Closure = weekly(DayOfWeek) | once(EarlyDay)
+pub type Closures = List<Closure> where it.size <= 6
+pub type DayOfWeek = Int where 0 <= it <= 6
+pub type EarlyDay = Int where 0 <= it <= 15
+
+fn weekday(day: Int) -> Text {
+  "{["Sun", "Mon", "Tues", "Wednes", "Thurs", "Fri", "Satur"][day % 7]}day"
+}
+
+fn Closure.line(self) -> Text {
+  match self {
+    :weekly(day) => "days off are {weekday(day)}s\n"
+    :once(day) => "days off are {date(day)}\n"
+  }
+}
+
 // A guest is named by the room that they're in. A step that isn't possible is skipped.
 pub type Step =
   | wait(Nights)
@@ -72,6 +89,7 @@ data Guest {
   last_done: Map<Chore, Int> = Map(),
   declined_on: Set<(Chore, Int)> = Set(),
   put_off_on: Map<Chore, Int> = Map(),
+  waiting: Set<Chore> = Set(),  // for the next working day
   vacated_today: List<(Place, Text)> = [],
 }
 
@@ -84,6 +102,7 @@ data Passage { day: Int, place: Place, guest: Int }
 
 pub type Hotel {
   policies: List<Policy>,
+  closures: List<Closure>,
   pub readonly today: Int = 0,
   guests: List<Guest> = [],
   entries: List<Entry> = [],
@@ -135,17 +154,22 @@ fn Hotel.take_step(edit self, step: Step) {
 }
 
 // Does or puts off the chore if any rule makes it due, and returns the list's note for it.
-fn Guest.serve(edit self, chore: Chore, today: Int, policies: [Policy]) -> Text? {
+fn Guest.serve(edit self, chore: Chore, today: Int, policies: [Policy], is_off: Bool) -> Text? {
   since = @last_done.get(chore) else @arrived
   is_due = policies.any(policy => {
     policy.covers(chore, @place)
       and policy.when is :repeating(nights, skips_checkout)
       and not (skips_checkout and @left == today)
-      and (today - since >= nights or @put_off_on.has(chore))
+      and (today - since >= nights or @put_off_on.has(chore) or @waiting.has(chore))
   })
 
   if not is_due { return none }
+  if is_off {
+    @waiting.add(chore)
+    return none
+  }
 
+  _ = @waiting.swap_remove(chore)
   night = "night {today - @arrived}"
   if @declined_on.has((chore, today)) {
     @put_off_on[chore] = today
@@ -162,11 +186,16 @@ fn Guest.serve(edit self, chore: Chore, today: Int, policies: [Policy]) -> Text?
 
 fn Hotel.notes_for(edit self, place: Place, chore: Chore) -> List<Note> {
   at_checkout = @policies.any(policy => policy.covers(chore, place) and policy.when is :at_checkout)
+  is_off = @closures.any(closure => match closure {
+    :weekly(day) => day == @today % 7
+    :once(day) => day == @today
+  })
+
   var notes = List<Note>()
   for at in 0..@guests.size {
     edit guest = @guests[at]
     is_here = guest.place == place and (guest.left is none or guest.left == @today)
-    if is_here and guest.serve(chore, @today, @policies) is some(why) {
+    if is_here and guest.serve(chore, @today, @policies, is_off) is some(why) {
       notes.push(Note { guest: at, why })
     }
 
@@ -193,8 +222,8 @@ fn Hotel.end_day(edit self) {
 }
 
 // Starts with two guests, and ends by checking everyone out.
-pub fn Hotel.after(policies: [Policy], steps: [Step]) -> Hotel {
-  var hotel = Hotel { policies: copy policies[..] }
+pub fn Hotel.after(policies: [Policy], steps: [Step], closures: [Closure] = []) -> Hotel {
+  var hotel = Hotel { policies: copy policies[..], closures: copy closures[..] }
   for step in [Step.arrive(:nine), :arrive(:lower_suite)] { hotel.take_step(step) }
   for step in steps { hotel.take_step(step) }
   for place in Place.all { hotel.take_step(:leave(place)) }
@@ -203,7 +232,9 @@ pub fn Hotel.after(policies: [Policy], steps: [Step]) -> Hotel {
 }
 
 pub fn Hotel.rules_file(self) -> Text {
-  rooms_lines + @policies.map(policy => policy.line()).join("")
+  rooms_lines
+    + @policies.map(policy => policy.line()).join("")
+    + @closures.map(closure => closure.line()).join("")
 }
 
 // Returns the guests in an order for the stay file, which needn't be the order of their dates.
@@ -227,10 +258,7 @@ pub fn Hotel.stay_file(self, order: [Int]) -> Text {
 
 fn Entry.is_declined(self) -> Bool { @notes.all(note => note.why.ends_with("declined")) }
 
-fn heading(day: Int) -> Text {
-  weekday = ["Sun", "Mon", "Tues", "Wednes", "Thurs", "Fri", "Satur"][day % 7]
-  "{weekday}day {date(day)}"
-}
+fn heading(day: Int) -> Text { "{weekday(day)} {date(day)}" }
 
 // The guests on one line are in the stay file's order. A sheet adds `rush` and `takes`.
 fn Entry.line(self, order: [Int], rush: Str = "", takes: Str = "") -> Text {
