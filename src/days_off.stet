@@ -34,6 +34,9 @@ pub fn DaysOff.add(edit self, more: [DayOff]) {
 }
 
 pub fn DaysOff.has(self, day: Day) -> Bool {
+  // This is asked for every job on every day of a stay, and finding the weekday takes a while.
+  if @named.is_empty() { return false }
+
   weekday = Weekday.all[time.Date.from_day_number(day).weekday() - 1]
   @named.has(:weekly(weekday)) or @named.has(:once(day))
 }

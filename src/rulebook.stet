@@ -193,8 +193,9 @@ fn is_type_list(line: Line) -> Bool {
 }
 
 fn is_days_off(line: Line) -> Bool {
+  if is_about_a_job(line) { return false }
   var words = Words(line.text)
-  not is_about_a_job(line) and words.eat("days off are")
+  words.eat("days off are")
 }
 
 fn read_hotel(lines: [Line]) -> (Hotel, List<Problem>) {
