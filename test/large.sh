@@ -47,3 +47,17 @@ timeout 20 "$PROGRAM" rules stays --from 2027-01-04 --to 2027-01-05 > list ||
 expect_count 1000 '[-] Change the sheets'
 expect_count 1000 '[ ] Change the sheets'
 expect_count 200 '[ ] Replace towels'
+
+# With Sundays and the 1st to the 28th of each month of 2027 off, towels are changed on the other
+# 29 days, less the 4 that are Sundays. Sheets are changed once in each month but February.
+awk 'BEGIN {
+  print "days off are Sundays"
+  for (month = 1; month <= 12; month++) for (day = 1; day <= 28; day++) {
+    printf "days off are 2027-%02d-%02d\n", month, day
+  }
+}' >> rules
+"$PROGRAM" rules stays --to 2027-12-31 > list 2> warnings
+expect_count 25 ' 2027-'
+expect_count 2500 '[ ] Replace towels'
+expect_count 11000 '[ ] Change the sheets'
+expect_count 13500 'Resident'
