@@ -14,6 +14,13 @@ pub fn DaysOff.new() -> DaysOff { DaysOff {} }
 
 pub spec fn DaysOff.names(self, day_off: DayOff) -> Bool { @named.has(day_off) }
 
+// Whether the day is named by its date or by its weekday.
+pub spec fn DaysOff.includes(self, day: Day) -> Bool {
+  @names(:once(day)) or any at, weekday in Weekday.all {
+    time.Date.from_day_number(day).weekday() == at + 1 and @names(:weekly(weekday))
+  }
+}
+
 pub data NoWeekdayLeft {}
 
 // If these would take off the last weekday, none of them is added.
@@ -34,6 +41,8 @@ pub fn DaysOff.add(edit self, more: [DayOff]) {
 }
 
 pub fn DaysOff.has(self, day: Day) -> Bool {
+  claim result == @includes(day)
+
   // This is asked for every job on every day of a stay, and finding the weekday takes a while.
   if @named.is_empty() { return false }
 

@@ -93,6 +93,22 @@ spec fn Effort.is_in(self, efforts: Efforts, line: Int) -> Bool {
   }
 }
 
+// Whether all the days that this line names are off.
+spec fn takes_off(line: Line, days_off: DaysOff) -> Bool {
+  read_days_off(line.text) returns named and every day_off in named { days_off.names(day_off) }
+}
+
+// Whether each day off is named by one of these lines.
+spec fn are_named_in(days_off: DaysOff, lines: [Line]) -> Bool {
+  every day_off: DayOff {
+    if days_off.names(day_off) {
+      any line in lines {
+        is_days_off(line) and read_days_off(line.text) returns named and named.has(day_off)
+      }
+    }
+  }
+}
+
 // Whether each of a job's rules was read from one of these lines, which names that job.
 spec fn Rulebook.comes_from(self, lines: [Line]) -> Bool {
   every job in @jobs {
@@ -126,15 +142,19 @@ pub fn parse(bytes: [u8]) -> Rulebook {
         result.follows(line)
       } else if is_effort(line) {
         is_in_force(line, result.efforts, result.job_ids, result.hotel.room_types)
+      } else if is_days_off(line) {
+        takes_off(line, result.days_off)
       } else {
         result.hotel.follows(line)
       }
     }
   }
 
-  // No other rule is.
+  // No other rule is, and no other day is off.
   claim if succeeds {
-    source.lines(bytes) returns lines and result.comes_from(lines)
+    source.lines(bytes) returns lines
+      and result.comes_from(lines)
+      and are_named_in(result.days_off, lines)
   }
 
   // If the file is refused, then the rules that are reported are just those that can't be
@@ -148,9 +168,16 @@ pub fn parse(bytes: [u8]) -> Rulebook {
         if is_rule(line) {
           is_reported(line, found) == (read_named_rule(line.text, hotel.room_types) fails)
         } else {
-          is_effort(line) or is_reported(line, found) or hotel.follows(line)
+          is_effort(line) or is_days_off(line) or is_reported(line, found) or hotel.follows(line)
         }
       }
+  }
+
+  // So is each line of days off that can't be understood.
+  claim if fails Problems { found } and source.lines(bytes) returns lines {
+    every line in lines {
+      if is_days_off(line) and read_days_off(line.text) fails { is_reported(line, found) }
+    }
   }
 
   lines = source.lines(bytes)
@@ -165,12 +192,28 @@ pub fn parse(bytes: [u8]) -> Rulebook {
   book.days_off = days_off
 
   // Each kind of line is reported just by its own reader.
+  spec problems = room_problems + rule_problems + effort_problems + day_problems
   prove every line in lines {
-    is_reported(line, room_problems + rule_problems + effort_problems + day_problems)
+    is_reported(line, problems)
       == (is_reported(line, room_problems)
         or is_reported(line, rule_problems)
         or is_reported(line, effort_problems)
         or is_reported(line, day_problems))
+  }
+
+  prove every line in lines {
+    if is_rule(line) { not is_reported(line, day_problems) }
+  }
+
+  prove every problem in problems { lines.has(problem.line) }
+  prove every line in lines {
+    if is_rule(line) {
+      is_reported(line, problems) == (read_named_rule(line.text, book.hotel.room_types) fails)
+    }
+  }
+
+  prove every line in lines {
+    if is_days_off(line) and read_days_off(line.text) fails { is_reported(line, problems) }
   }
 
   source.fail_if_any(room_problems + rule_problems + effort_problems + day_problems)
@@ -200,7 +243,10 @@ fn is_days_off(line: Line) -> Bool {
 
 fn read_hotel(lines: [Line]) -> (Hotel, List<Problem>) {
   claim every line in lines {
-    is_about_a_job(line) or result.0.follows(line) or is_reported(line, result.1)
+    is_about_a_job(line)
+      or is_days_off(line)
+      or result.0.follows(line)
+      or is_reported(line, result.1)
   }
 
   claim every problem in result.1 { lines.has(problem.line) and not is_about_a_job(problem.line) }
@@ -648,6 +694,18 @@ fn add_effort(edit efforts: Efforts, effort: Effort, line: Int) {
 }
 
 fn find_days_off(lines: [Line]) -> (DaysOff, List<Problem>) {
+  claim every line in lines {
+    not is_days_off(line) or takes_off(line, result.0) or is_reported(line, result.1)
+  }
+
+  claim every line in lines {
+    if is_days_off(line) and read_days_off(line.text) fails { is_reported(line, result.1) }
+  }
+
+  claim are_named_in(result.0, lines)
+  claim every line in lines { is_days_off(line) returns _ }
+  claim every problem in result.1 { lines.has(problem.line) and not is_about_a_job(problem.line) }
+
   var days_off = DaysOff(), problems = List<Problem>()
   for line in lines {
     if not is_days_off(line) { continue }

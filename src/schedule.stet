@@ -93,6 +93,41 @@ pub proof fn a_declined_job_is_due_the_next_day(found: [Status], days: [Conditio
   claim if days[night].is_day_off { found[night] is :held } else { found[night].is_due() }
 }
 
+// However many days off follow the one that held a job, it's due on the first working day, whatever
+// the interval is by then.
+pub proof fn a_held_job_is_due_the_next_working_day(
+  found: [Status],
+  days: [Conditions],
+  start: Int,
+  night: Int,
+) {
+  require is_schedule(found, days), 0 <= start < night < days.size
+  require found[start] is :held | :declined
+  require every at in start + 1..night { days[at].is_day_off }
+  require not days[night].is_day_off, days[night].interval is not none
+  claim found[night].is_due()
+
+  stays_owed(found, days, start, night)
+}
+
+proof fn stays_owed(found: [Status], days: [Conditions], start: Int, night: Int) {
+  require is_schedule(found, days), 0 <= start < night < days.size
+  require found[start] is :held | :declined
+  require every at in start + 1..night { days[at].is_day_off }
+  claim is_owed(found[..night])
+
+  if night > start + 1 { stays_owed(found, days, start, night - 1) }
+}
+
+// A day off holds just the jobs that would be due if it were a working day, declined or not.
+pub proof fn a_day_off_holds_what_would_be_due(found: [Status], days: [Conditions], night: Int) {
+  require is_schedule(found, days), 0 <= night < days.size
+
+  spec if_working = status_after(found[..night], Conditions { ..days[night], is_day_off: false })
+  claim (found[night] is :held) == (days[night].is_day_off and if_working.is_due())
+  claim if days[night].is_day_off { not found[night].is_due() }
+}
+
 // If a job isn't due on a working day, then the guest arrived or had it done more recently than the
 // rule asks. Days off count among the nights.
 pub proof fn nobody_waits_too_long(
@@ -120,7 +155,7 @@ pub proof fn repeats_count_from_when_it_was_done(
   require every at in start + 1..=night { days[at].interval == interval }
   require every at in start + 1..night { found[at] is :not_due | :done }
   claim (found[night] is not :not_due) == ((night - start) % interval == 0)
-  claim if found[night] is :held { days[night].is_day_off }
+  claim if not days[night].is_day_off { found[night] is not :held }
 
   count_wraps(found, days, start, night, interval)
 }

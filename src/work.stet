@@ -26,6 +26,8 @@ pub fn conditions_on(stay: Stay, job: Job, days_off: DaysOff, day: Day) -> Condi
   claim result.is_declined
     == any decline in stay.declines { decline.job == job.id and decline.day == day }
 
+  claim result.is_day_off == days_off.includes(day)
+
   room = stay.legs[stay.leg_on(day)].room
   Conditions {
     interval: job.interval(room.room_type, is_checkout_day: day == stay.departure()),
@@ -86,6 +88,10 @@ pub proof fn a_move_keeps_the_schedule(moved: Stay, settled: Stay, job: Job, day
 
   claim statuses(moved, job, days_off) == statuses(settled, job, days_off)
 
+  prove every day in moved.arrival()..=moved.departure() {
+    conditions_on(moved, job, days_off, day) == conditions_on(settled, job, days_off, day)
+  }
+
   prove conditions(moved, job, days_off, moved.departure())
     == conditions(settled, job, days_off, moved.departure())
 }
@@ -116,6 +122,12 @@ spec fn is_checkout(task: Task, stay: Stay, job: Job) -> Bool {
 // Whether the job calls for this task in this stay. No other stay has a say in it.
 pub spec fn is_due(task: Task, stay: Stay, job: Job, days_off: DaysOff) -> Bool {
   is_repeat(task, stay, statuses(stay, job, days_off)) or is_checkout(task, stay, job)
+}
+
+// A day off has no work but the checkout jobs of rooms that are left that day, and it has those.
+pub proof fn a_day_off_has_just_checkout_jobs(task: Task, stay: Stay, job: Job, days_off: DaysOff) {
+  require days_off.includes(task.day)
+  claim is_due(task, stay, job, days_off) == is_checkout(task, stay, job)
 }
 
 // Returns all the work that the job calls for in the stay, from arrival to `last`.
