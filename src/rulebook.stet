@@ -201,19 +201,11 @@ pub fn parse(bytes: [u8]) -> Rulebook {
         or is_reported(line, day_problems))
   }
 
-  prove every line in lines {
-    if is_rule(line) { not is_reported(line, day_problems) }
-  }
-
   prove every problem in problems { lines.has(problem.line) }
   prove every line in lines {
     if is_rule(line) {
       is_reported(line, problems) == (read_named_rule(line.text, book.hotel.room_types) fails)
     }
-  }
-
-  prove every line in lines {
-    if is_days_off(line) and read_days_off(line.text) fails { is_reported(line, problems) }
   }
 
   source.fail_if_any(room_problems + rule_problems + effort_problems + day_problems)

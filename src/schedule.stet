@@ -106,17 +106,6 @@ pub proof fn a_held_job_is_due_the_next_working_day(
   require every at in start + 1..night { days[at].is_day_off }
   require not days[night].is_day_off, days[night].interval is not none
   claim found[night].is_due()
-
-  stays_owed(found, days, start, night)
-}
-
-proof fn stays_owed(found: [Status], days: [Conditions], start: Int, night: Int) {
-  require is_schedule(found, days), 0 <= start < night < days.size
-  require found[start] is :held | :declined
-  require every at in start + 1..night { days[at].is_day_off }
-  claim is_owed(found[..night])
-
-  if night > start + 1 { stays_owed(found, days, start, night - 1) }
 }
 
 // A day off holds just the jobs that would be due if it were a working day, declined or not.

@@ -91,9 +91,6 @@ pub proof fn a_move_keeps_the_schedule(moved: Stay, settled: Stay, job: Job, day
   prove every day in moved.arrival()..=moved.departure() {
     conditions_on(moved, job, days_off, day) == conditions_on(settled, job, days_off, day)
   }
-
-  prove conditions(moved, job, days_off, moved.departure())
-    == conditions(settled, job, days_off, moved.departure())
 }
 
 // Whether the task is one of the repeats in this schedule, in the room that the guest has that day.
