@@ -1185,3 +1185,27 @@ test "the lists match for every timing of a day off around a decline and a move"
   ]
   expect_same_lists(Hotel.after(policies, steps, [:weekly(each(0..7))]), [0, 1])
 }
+
+const checkouts_only = """
+  types are standard
+  rooms 101 to 104 are standard
+  Full cleaning: at checkout
+  Full cleaning: takes 30 minutes
+
+  """
+
+test "a stay, a move or a decline that's joined onto a guest's name is refused" with scenarios {
+  joined = "stay 2027-01-04 to 2027-01-07 in 101: Ada" + each(
+    "stay 2027-01-04 to 2027-01-07 in 102: Bo",
+    "  moved 2027-01-05 to 102",
+    "declined 2027-01-05: everything",
+  )
+  expect_refusal(
+    checkouts_only,
+    "stay 2027-01-04 to 2027-01-07 in 103: Eve\n{joined}\n",
+    """
+      stays, line 2: a guest's name can't contain a date; is a line break missing?
+          {joined.replace("  ", " ")}
+      """,
+  )
+}
