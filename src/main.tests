@@ -2,6 +2,7 @@
 import random
 import sim
 import server/scenarios { CommandResult, run_command, start_command, write_file }
+import ./helpers { Unseen, sprinkled }
 import ./model_hotel {
   Chore, Closure, Closures, Efforts, Hotel, Kind, Kinds, Place, Policy, Step, Time, Where, date,
 }
@@ -177,22 +178,6 @@ test "names that look the same are one job, one type or one room" with scenarios
   with_files("{rules}\nrooms 302\u{200b} are lofts", stays, () => {
     expect run_command("rules stays").stderr.contains("already declared on line 2")
   })
-}
-
-table Unseen       | text: Str {
-  byte_order_mark  | "\u{feff}"
-  zero_width_space | "\u{200b}"
-  joiner           | "\u{200d}"
-  left_to_right    | "\u{200e}"
-  soft_hyphen      | "\u{ad}"
-  emoji_style      | "\u{fe0f}"
-}
-
-// Puts this character between some of the characters of an ASCII text, and at its ends.
-fn sprinkled(text: Str, unseen: Unseen, seed: u64) -> Text {
-  var rng = random.new(seed)
-  gaps = List.filled_by(text.size + 1, _ => if rng.below(8) == 0 { unseen.text } else { "" })
-  List.filled_by(text.size, at => "{gaps[at]}{text[at..at + 1]}").join("") + gaps[text.size]
 }
 
 test "characters that can't be seen change nothing, wherever they are in either file" (

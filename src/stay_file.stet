@@ -24,12 +24,24 @@ spec fn is_directly_below(number: Int, stay: Stay, lines: [Line]) -> Bool {
   }
 }
 
+// Whether a date can be read from any part of this text.
+spec fn has_date(text: [u8]) -> Bool {
+  any start in 0..text.size {
+    any end in start..=text.size { time.Date.parse(text[start..end]) is not none }
+  }
+}
+
 // Fails with every line that can't be understood, or that can't have happened.
 pub fn parse(bytes: [u8], book: Rulebook) -> StayFile {
   // If the file is accepted, then no line was skipped.
   claim if succeeds {
     source.lines_and_comments(bytes) returns lines
       and every line in lines { line.is_comment() or was_read(line.number) }
+  }
+
+  // Every stay, move and decline has a date, so none can be part of a guest's name.
+  claim if succeeds {
+    every stay in result.stays { not has_date(source.as_seen(stay.guest)) }
   }
 
   // A line that's refused is reported.

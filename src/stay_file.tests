@@ -1,3 +1,4 @@
+import ./helpers { Seam, Unseen, sprinkled }
 import ./stays { Decline }
 
 const rules = """
@@ -122,6 +123,31 @@ test "a move or a decline goes to the stay that it was written for, or else is r
 
   expect problems_in(text).map(problem => problem.0) == orphans
   if orphans.is_empty() { expect read(text) == read(mended) }
+}
+
+test "a stay, a move or a decline that's joined onto another is reported, however it's pasted" (
+  day: Day,
+  seam: Seam,
+  unseen: Unseen,
+  seed: u64,
+) {
+  date = time.Date.from_day_number(day)
+  above = "stay {date} to {date} in 101: Ada\n"
+  lines = [
+    "stay {date} to {date} in 102: Bo",
+    "STAY {date} to {date} in 102: Group: #12-3",
+    "moved {date} to 102",
+    "declined {date}: Change sheets",
+    "declined {date}: everything",
+  ].map(line => sprinkled(line, unseen, seed))
+
+  for first in lines {
+    expect problems_in("{above}{first}") == []
+    for second in lines {
+      joined = "{first}{seam.text}{second}"
+      expect (joined, problems_in("{above}{joined}").map(problem => problem.0)) == (joined, [2])
+    }
+  }
 }
 
 test "a commented-out stay counts even if the rest of it couldn't be read" {
