@@ -18,6 +18,7 @@
 12. Without `--attendants`, `takes` and `includes` lines change no list.
 13. No repeating job is listed on a day off, and a day off holds one up only until the next working day.
 14. With no `days off` line, no day is off, so no job waits for one.
+15. No valid stay, move or decline ever becomes part of a guest's name.
 
 ## Other rules that a user would notice
 - Days with no work are left out. If none has any, the program prints "No work is due."
@@ -32,6 +33,7 @@
 - Two stays can't have one room on the same night, but a room can change hands within a day. A stay of no nights in the middle of another's is a double booking too.
 - Every stay needs a checkout date. A far-off one works with `--on` or `--to`, but without either, every day up to it is listed, which can use up the memory.
 - A stay can have no nights, and a guest can move on any day of it, even twice. Each room that they leave gets its checkout jobs.
+- In a guest's name, a date's shape counts even if it's no real day, is inside a longer number or has unseen characters in it. Only 0 to 9 and the plain hyphen make that shape, as in a stay's dates.
 - A commented-out stay may have any number of `#` before it, with or without spaces, and only its first two words matter. The second has to be a real date, written as in a stay, so `# stay 2027-02-30` is an ordinary comment.
 - Every room and room type that's used has to be declared, anywhere in the rules file, and a room only once. A type's name can't contain a comma, a colon, `#`, "and", "are" or "except". Nor can it end as a rule does, like "vacuumed daily" or "aired weekly in suites", since that line is taken for a rule with no colon.
 - The names on a `types are` line are separated as they are after `in`, and follow the rules for a type's name. A listed type needn't have rooms, but a rule can't name a type that has none. A second such line is a mistake, and rooms aren't checked against a list that can't be understood.

@@ -70,6 +70,7 @@ pub fn parse(bytes: [u8], book: Rulebook) -> StayFile {
     }
 
     invariant every Reader.read_line(line: refused) failed _ { is_reported(refused, problems) }
+    invariant every stay in reader.stays { not has_date(source.as_seen(stay.guest)) }
 
     invariant if reader.current is :last_stay and done < lines.size {
       reader.stays.last() is some(stay) and is_directly_below(lines[done].number, stay, lines)
@@ -169,7 +170,25 @@ fn read_stay(edit words: Words, after_colon: Str?, line: Int, book: Rulebook) ->
   room = read_room(edit words, book)
   guest = read_name(words, after_colon, "the guest's name")
   if last_day < first_day { fail Mistake { message: "the stay ends before it begins" } }
+  if has_date_shape(source.as_seen(guest)) {
+    fail Mistake { message: "a guest's name can't contain a date; is a line break missing?" }
+  }
+
   Stay(guest, Leg { room, first_day, last_day, line })
+}
+
+// Whether any part of the text looks like 2027-01-31, even if there's no such day.
+fn has_date_shape(text: [u8]) -> Bool {
+  claim if has_date(text) { result }
+
+  for start in 0..text.size {
+    if text[start..] is [y1, y2, y3, y4, '-', m1, m2, '-', d1, d2, ..]
+        and [y1, y2, y3, y4, m1, m2, d1, d2].all(byte => byte.is_digit()) {
+      return true
+    }
+  }
+
+  false
 }
 
 // Reads "moved 2027-01-08 to 301".

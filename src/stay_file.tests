@@ -150,6 +150,23 @@ test "a stay, a move or a decline that's joined onto another is reported, howeve
   }
 }
 
+fn is_a_name(name: Str) -> Bool {
+  problems_in("stay 1970-01-04 to 1970-01-11 in 101: {name}").is_empty()
+}
+
+test is_a_name {
+  "2027-01-04"                        => false
+  "Ada (until 2027-01-04)"            => false
+  "Booking 123456-99-001"             => false
+  "Ada 2027-\u{ad}01-04"              => false
+  "Stay Well #2027-01"                => true
+  "Ada # cancelled"                   => true
+  "Ada moved to 102"                  => true
+  "Ada 555-123-4567"                  => true
+  "027-01-04 2027-1-04 2027-01-4"     => true
+  "2027/01/04 2027-01 -04 2027-O1-04" => true
+}
+
 test "a commented-out stay counts even if the rest of it couldn't be read" {
   latin_1: [u8] = [0xe9]
   start = each("stay 1970-01-05 to 1970-01-06 in 999: Ren", "stay 1970-01-05: Ren")
