@@ -1194,3 +1194,10 @@ test "a stay, a move or a decline that's joined onto a guest's name is refused" 
       """,
   )
 }
+
+test "a rule that's joined onto the days off is refused" with scenarios {
+  expect_refusal("{checkouts_only}Days  off are SundaysDust: daily\n", ada_in_101, """
+    rules, line 5: a job's name can't begin with "days off are"; is a line break missing?
+        Days off are SundaysDust: daily
+    """)
+}
