@@ -1,4 +1,4 @@
-import ./helpers { standard, suite }
+import ./helpers { Seam, Unseen, sprinkled, standard, suite }
 import ./jobs { Timing }
 
 const hotel = "rooms 101 to 110 are standard rooms\nRooms 301, 302, and 12A are Suites.\n"
@@ -229,6 +229,38 @@ test "a comment at the end of any line is refused" {
   ]
   for line in lines + readme_rules().keys().map(text => "Job: {text}") {
     expect (line, problems_in("{hotel}{line}{comment}").map(problem => problem.0)) == (line, [3])
+  }
+}
+
+test "two lines that are joined are reported, or else leave their rooms undeclared" (
+  seam: Seam,
+  unseen: Unseen,
+  is_in_capitals: Bool,
+  seed: u64,
+) {
+  rooms_line = "rooms 401 are suites"
+  lines = [
+    rooms_line,
+    "types are standard rooms and suites",
+    "days off are Sundays",
+    "days  off are Monday, 2027-12-24.",
+    "Air: weekly in suites",
+    "Dust: takes 5 minutes",
+    "Mop: includes Dust",
+  ]
+  expect problems_in(two_jobs + lines.join("\n")) == []
+
+  for first in lines {
+    for second in lines {
+      pasted = sprinkled(first, unseen, seed) + seam.text + sprinkled(second, unseen, seed)
+      joined = if is_in_capitals { pasted.upper_ascii() } else { pasted }
+      if first == rooms_line and second.starts_with("Air") {
+        // A job's name may begin as a rooms line does, but then no stay can have that room.
+        expect parse(two_jobs + joined).find_room("401") is none
+      } else {
+        expect (joined, problems_in(two_jobs + joined).map(problem => problem.0)) == (joined, [5])
+      }
+    }
   }
 }
 
