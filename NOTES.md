@@ -33,6 +33,7 @@
 - Two stays can't have one room on the same night, but a room can change hands within a day. A stay of no nights in the middle of another's is a double booking too.
 - Every stay needs a checkout date. A far-off one works with `--on` or `--to`, but without either, every day up to it is listed, which can use up the memory.
 - A stay can have no nights, and a guest can move on any day of it, even twice. Each room that they leave gets its checkout jobs.
+- `days off are` and `types are` are refused at the start of a job's name only as whole words, so "Days off area" is a job.
 - In a guest's name, a date's shape counts even if it's no real day, is inside a longer number or has unseen characters in it. Only 0 to 9 and the plain hyphen make that shape, as in a stay's dates.
 - A commented-out stay may have any number of `#` before it, with or without spaces, and only its first two words matter. The second has to be a real date, written as in a stay, so `# stay 2027-02-30` is an ordinary comment.
 - Every room and room type that's used has to be declared, anywhere in the rules file, and a room only once. A type's name can't contain a comma, a colon, `#`, "and", "are" or "except". Nor can it end as a rule does, like "vacuumed daily" or "aired weekly in suites", since that line is taken for a rule with no colon.
@@ -41,7 +42,7 @@
 - `every first` and `every 1st` are refused with `night` or `day`, and the message suggests `daily`. `every 1 night` and `every one night` mean daily.
 - A time's number is written in digits, or as a word up to ten. It can't have `except in`, and like a rule it can't name a type that has no rooms. One line may name a type twice, but a second line is a mistake even if its minutes are the same.
 - All that follows `includes` is one job's name, even if it has commas or "and". A full stop at the end is dropped, unless a job's name has it. Saying the same thing twice isn't a mistake.
-- The items of a `days off` line are separated as types are after `in`, and the line may end with a full stop. With a colon, it's read as a rule. Only weekdays' names count toward all seven, so dates can close the hotel for any length of time.
+- The items of a `days off` line are separated as types are after `in`, and the line may end with a full stop. With a colon, it's a mistake. Only weekdays' names count toward all seven, so dates can close the hotel for any length of time.
 - A `takes`, `includes` or `days off` line that's a mistake doesn't count against those below it. If none of a job's rules can be understood, then the lines that name that job are reported too.
 - With `--attendants`, a missing time is reported at each rule that needs it, once the rules file has no other mistakes. A job needs a time even where another always includes it.
 - Attendants' names are compared as jobs' are, so spacing, unseen characters and the style of an apostrophe don't make a new one. Each is printed as it was given, once it's trimmed.

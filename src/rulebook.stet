@@ -482,6 +482,15 @@ fn read_named_rule(text: Str, room_types: RoomTypes) -> NamedRule {
     fail Mistake { message: "a job can't be called \"{every_job}\"" }
   }
 
+  var name_words = Words(name)
+  for opening in ["days off are", "types are"] {
+    if name_words.eat(opening) {
+      fail Mistake {
+        message: "a job's name can't begin with \"{opening}\"; is a line break missing?",
+      }
+    }
+  }
+
   var words = words_of(rest)
   rule = read_rule(edit words, room_types)
   words.need_end()

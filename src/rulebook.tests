@@ -146,8 +146,20 @@ test "a rule can't name a listed type that has no rooms" {
     == [(2, `no rooms are declared as "lofts"`)]
 }
 
-test "a line with a colon is a rule, even if it starts as a list of types does" {
-  expect parse("{hotel}Types are checked: daily").jobs[0].name == "Types are checked"
+test "a job's name can't begin as a list of types or of days off does" {
+  (name, opening) = each(
+    ("Types are checked", "types are"),
+    ("types are", "types are"),
+    ("Days off are Sundays", "days off are"),
+    ("DAYS\u{a0}off are, alas, few", "days off are"),
+  )
+  expect problems_in("{hotel}{name}: daily")
+    == [(3, "a job's name can't begin with \"{opening}\"; is a line break missing?")]
+}
+
+test "a job's name can have those words later, or begin with words like them" {
+  name = each("Post which days off are next", "Days off area", "Types aren't mixed", "Days off")
+  expect parse("{hotel}{name}: daily").jobs[0].name == name
 }
 
 test "every bad line is reported, in order" {
@@ -399,15 +411,14 @@ fn fortnight(text: Str) -> Text {
 }
 
 test fortnight {
-  ""                            => ".............."
-  "days off are Sundays"        => "......x......x"
-  "DAYS  Off are monday."       => "x......x......"
+  ""                        => ".............."
+  "days off are Sundays"    => "......x......x"
+  "DAYS  Off are monday."   => "x......x......"
   "days off are Saturday, 2027-12-24 and 2027-12-28" => "....xx..x...x."
   "days off are Tuesdays,WEDNESDAYS, and 2027-12-20." => "xxx.....xx...."
   "days off are Fridays and Friday, 2027-12-24" => "....x......x.."
   "days off are Thursday\nMop: daily\ndays off are Sunday" => "...x..x...x..x"
-  "days off are 2026-12-24"     => ".............."
-  "Days off are Sundays: daily" => ".............."
+  "days off are 2026-12-24" => ".............."
 }
 
 test "days off that can't be understood are reported" {
