@@ -1201,3 +1201,12 @@ test "a rule that's joined onto the days off is refused" with scenarios {
         Days off are SundaysDust: daily
     """)
 }
+
+const no_stays = "stays: warning: this file has no stays\n"
+
+test "a stay file that has only comments gets a warning" with scenarios {
+  with_files(checkouts_only, "# this week\n\n# stay 2027-01-04 to 2027-01-07 in 101: Ada\n", () => {
+    expect run_command("rules stays --on 2027-01-07 --attendants Ana")
+      == CommandResult { stdout: "No work is due.\n", stderr: no_stays }
+  })
+}
