@@ -1210,3 +1210,32 @@ test "a stay file that has only comments gets a warning" with scenarios {
       == CommandResult { stdout: "No work is due.\n", stderr: no_stays }
   })
 }
+
+// Lines of a stay file that bring no work on 2027-01-07.
+table Quiet     | text: Str                                  | is_stay: Bool {
+  empty         | ""                                         | false
+  blank         | "\u{feff} \t"                              | false
+  comment       | "# this week"                              | false
+  commented_out | "# stay 2027-01-04 to 2027-01-07 in 101: Ada" | false
+  past          | "stay 2020-01-01 to 2020-01-01 in 101: Bo" | true
+  future        | "stay 2030-01-01 to 2030-01-01 in 101: Cy" | true
+  without_jobs  | "stay 2027-01-07 to 2027-01-07 in 301: Di" | true
+}
+
+type QuietLines = List<(Quiet, Ending)> where it.size <= 4
+
+test "a day without work gets a warning just if the file has no stays" (
+  lines: QuietLines,
+  wants_sheets: Bool,
+) with scenarios {
+  rules = "{two_types}Mop: at checkout in standard\nMop: takes 5 minutes"
+  stays = lines.map(((line, ending)) => "{line.text}{ending.text}").join("")
+  stderr = if lines.any(((line, _)) => line.is_stay) { "" } else { no_stays }
+  names = if wants_sheets { "--attendants Ana" } else { "" }
+  with_files(rules, stays, () => {
+    for days in ["--on 2027-01-07", "--from 2027-01-01 --to 2027-12-31"] {
+      expect run_command("rules stays {days} {names}")
+        == CommandResult { stdout: "No work is due.\n", stderr }
+    }
+  })
+}
