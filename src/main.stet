@@ -131,6 +131,7 @@ fn run(options: Options) {
 
   stays_bytes = read(options.stays)
   guests = stay_file.parse(stays_bytes, book) catch e { fail rejection(options.stays, e) }
+  if warnings.no_stays(guests, options.stays.text()) is some(warning) { io.print_error(warning) }
 
   period = options.period()
   for warning in warnings.idle_declines(guests, book, period) {

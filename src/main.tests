@@ -16,6 +16,8 @@ const usual_rules = """
   Full cleaning: at checkout
   """
 
+const no_stays = "stays: warning: this file has no stays\n"
+
 fn with_files(rules: Str, stays: Str, scene: fn()) {
   scenarios.run(main, autostart: false, files: [("rules", rules), ("stays", stays)], scene)
 }
@@ -271,11 +273,10 @@ test "with no list of types, a type that no rule names gets a warning" with scen
 }
 
 test "a type that a time names gets no warning" with scenarios {
-  expect_list(
-    "rooms 303 are suites\nDust: daily\nDust: takes 5 minutes in suites",
-    "",
-    "No work is due.",
-  )
+  with_files("rooms 303 are suites\nDust: daily\nDust: takes 5 minutes in suites", "", () => {
+    expect run_command("rules stays")
+      == CommandResult { stdout: "No work is due.\n", stderr: no_stays }
+  })
 }
 
 test "a listed type needs neither rooms nor a rule" with scenarios {
@@ -335,6 +336,7 @@ test "each type is checked against the list, or is named by a rule, or gets one 
     }
   }
 
+  warned.push("stays")  // That file has no stays.
   with_files(rules, "", () => {
     outcome = run_command("rules stays")
     headings = outcome.stderr.lines().filter(line => not line.starts_with(" "))
@@ -908,7 +910,15 @@ test "the line that takes off the last weekday is refused" with scenarios {
     """)
 }
 
-test "an empty hotel has no work" with scenarios { expect_list(usual_rules, "", "No work is due.") }
+test "an empty hotel has no work, and gets a warning that names its stay file" with scenarios {
+  with_files(usual_rules, ada_in_101, () => {
+    write_file("this week", "")
+    expect run_command(`rules "this week"`) == CommandResult {
+      stdout: "No work is due.\n",
+      stderr: "this week: warning: this file has no stays\n",
+    }
+  })
+}
 
 test "a bad rule is reported with its line, and no list is printed" with scenarios {
   stderr = """
@@ -960,7 +970,12 @@ test "just the bad lines of any rules file are reported, in order and with their
       if line.starts_with(" ") { "{line}" } else { "{line.cut(':').0}" }
     })
 
-    expect reported == expected
+    if expected.is_empty() {
+      expect outcome.stderr == no_stays
+    } else {
+      expect reported == expected
+    }
+
     expect (outcome.exit_code, outcome.stdout)
       == if expected.is_empty() { (0, "No work is due.\n") } else { (1, "") }
   })
@@ -1122,11 +1137,17 @@ test "just the rules that lack a time somewhere are reported, and only for sheet
   efforts = hotel.allowed(given)
   expected = hotel.untimed_lines(efforts).map(number => "rules, line {number}")
   with_files(hotel.rules_file() + efforts.lines(), "", () => {
-    expect run_command("rules stays") == CommandResult { stdout: "No work is due.\n" }
+    expect run_command("rules stays")
+      == CommandResult { stdout: "No work is due.\n", stderr: no_stays }
 
     outcome = run_command("rules stays --attendants Ana")
     headings = outcome.stderr.lines().filter(line => not line.starts_with(" "))
-    expect headings.map(line => "{line.cut(':').0}") == expected
+    if expected.is_empty() {
+      expect outcome.stderr == no_stays
+    } else {
+      expect headings.map(line => "{line.cut(':').0}") == expected
+    }
+
     expect (outcome.exit_code, outcome.stdout)
       == if expected.is_empty() { (0, "No work is due.\n") } else { (1, "") }
   })
@@ -1201,8 +1222,6 @@ test "a rule that's joined onto the days off is refused" with scenarios {
         Days off are SundaysDust: daily
     """)
 }
-
-const no_stays = "stays: warning: this file has no stays\n"
 
 test "a stay file that has only comments gets a warning" with scenarios {
   with_files(checkouts_only, "# this week\n\n# stay 2027-01-04 to 2027-01-07 in 101: Ada\n", () => {

@@ -1,4 +1,5 @@
-// Finds lines of either file that are allowed, but are likely to be slips.
+// Finds what's allowed in either file, but is likely to be a slip.
+import printf
 import ./day_list { Period }
 import ./rulebook { Rulebook }
 import ./source { Problem }
@@ -20,6 +21,12 @@ pub fn unnamed_types(book: Rulebook) -> List<Problem> {
     line: declared.line,
     message: "warning: no rule names the type \"{declared.name}\"; {hint}",
   })
+}
+
+// A file with no stays may have been emptied by accident, so it mustn't look like a quiet day.
+pub fn no_stays(file: StayFile, file_name: Str) -> Text? {
+  if not file.stays.is_empty() { return none }
+  printf.replace_control_chars("{file_name}: warning: this file has no stays")
 }
 
 // Declining a job that isn't due may be a wrong date. It isn't an error, since a change to the
