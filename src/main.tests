@@ -1258,3 +1258,27 @@ test "a day without work gets a warning just if the file has no stays" (
     }
   })
 }
+
+const four_checkouts = """
+  stay 2027-01-04 to 2027-01-07 in 101: Ada
+  stay 2027-01-04 to 2027-01-07 in 102: Ben
+  stay 2027-01-04 to 2027-01-07 in 103: Eve
+  stay 2027-01-04 to 2027-01-07 in 104: Flo
+  """
+
+test "the word `and` parts attendants as a comma does" with scenarios {
+  options = `--attendants "Sandy and Anand AND Bo & Di, and Cy"`
+  expect_output(checkouts_only, four_checkouts, options, """
+    Thursday 2027-01-07: Sandy, 30 min
+      101  [ ] Full cleaning  30 min  Ada: checkout
+
+    Thursday 2027-01-07: Anand, 30 min
+      102  [ ] Full cleaning  30 min  Ben: checkout
+
+    Thursday 2027-01-07: Bo & Di, 30 min
+      103  [ ] Full cleaning  30 min  Eve: checkout
+
+    Thursday 2027-01-07: Cy, 30 min
+      104  [ ] Full cleaning  30 min  Flo: checkout
+    """)
+}
