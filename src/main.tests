@@ -1282,3 +1282,47 @@ test "the word `and` parts attendants as a comma does" with scenarios {
       104  [ ] Full cleaning  30 min  Flo: checkout
     """)
 }
+
+table Attendant | text: Str {
+  ana           | "Ana"
+  sandy         | "Sandy"
+  anand         | "Anand"
+  andre         | "André  Rand"
+  ampersand     | "Bo & Cy"
+  hyphens       | "Di-and-Ed"
+  accents       | "Çand andé"
+}
+
+table Separator | text: Str {
+  comma         | ","
+  word          | " and "
+  capitals      | "\tAND\u{a0}"
+  both          | ", and "
+  tight         | " ,And  "
+  pasted        | ", \u{200b} \u{200e}a\u{ad}nd "
+}
+
+type Roster = List<(Separator, Attendant)> where it.size <= 4
+
+test "each attendant gets their own sheet on each day with work, unless one is named twice" (
+  first: Attendant,
+  others: Roster,
+) with scenarios {
+  var list = "{first.text}", names: List<Text> = [list]
+  for (separator, attendant) in others {
+    list.add("{separator.text}{attendant.text}")
+    names.push(attendant.text)
+  }
+
+  stays = "{four_checkouts}\nstay 2027-01-07 to 2027-01-09 in 101: Gus"
+  with_files(checkouts_only, stays, () => {
+    outcome = run_command("rules stays --attendants \"{list}\"")
+    headings = outcome.stdout.lines().filter(line => line.ends_with(" min"))
+    sheets = ["Thursday 2027-01-07", "Saturday 2027-01-09"].flat_map(day => {
+      names.map(name => "{day}: {name}")
+    })
+
+    expect (outcome.exit_code, headings.map(line => "{line.cut_last(',').0}"))
+      == if Set.of(names).size == names.size { (0, sheets) } else { (2, List<Text>()) }
+  })
+}
