@@ -19,6 +19,7 @@
 13. No repeating job is listed on a day off, and a day off holds one up only until the next working day.
 14. With no `days off` line, no day is off, so no job waits for one.
 15. No valid stay, move or decline ever becomes part of a guest's name.
+16. Every attendant who's named gets their own sheet on each day with work, or the run is refused.
 
 ## Other rules that a user would notice
 - Days with no work are left out. If none has any, the program prints "No work is due."
@@ -45,7 +46,7 @@
 - The items of a `days off` line are separated as types are after `in`, and the line may end with a full stop. With a colon, it's a mistake. Only weekdays' names count toward all seven, so dates can close the hotel for any length of time.
 - A `takes`, `includes` or `days off` line that's a mistake doesn't count against those below it. If none of a job's rules can be understood, then the lines that name that job are reported too.
 - With `--attendants`, a missing time is reported at each rule that needs it, once the rules file has no other mistakes. A job needs a time even where another always includes it.
-- Attendants' names are compared as jobs' are, so spacing, unseen characters and the style of an apostrophe don't make a new one. Each is printed as it was given, once it's trimmed.
+- Attendants' names are compared as jobs' are, so spacing, unseen characters and the style of an apostrophe don't make a new one. Each is printed as it was given, once it's trimmed. Only spaces and commas end a word, so `Di-and-Ed` and `Bo and/or Cy` are one name each.
 - A room whose lines count no minutes is shared out like any other. A guest who enters and leaves a room on one day doesn't make it a rush, unless another guest enters or leaves it too. `RUSH` comes one space after the room's name, in the same column.
 - A job is printed as its first rule spells it, and a guest's or a room's name as the stay file has it. Rooms are ordered as if their apostrophes were straight. Turkish capitals make different names, so `değişim` and `DEĞİŞİM` are two jobs.
 - Leading zeros don't matter in a room's number, so 007 is room 7. A range may have letters around its numbers, as in `A1 to A20`, but only a name's first number counts up, so `2-1 to 2-9` is refused.

@@ -684,10 +684,19 @@ test "an empty or repeated attendant is refused" with scenarios {
   (names, message) = each(
     ("Ana, Bo, ana", "has the same name twice"),
     ("Zoë O’Neil,ZOË  O'NEIL", "has the same name twice"),
+    ("Ana and ana", "has the same name twice"),
     ("", "has an empty name"),
     ("Ana,", "has an empty name"),
     ("Ana, \u{a0},Bo", "has an empty name"),
     ("\u{200b},Bo", "has an empty name"),
+    ("and", "has an empty name"),
+    ("and Ana", "has an empty name"),
+    ("Ana and", "has an empty name"),
+    ("Ana, and", "has an empty name"),
+    (", and Ana", "has an empty name"),
+    ("Ana and, Bo", "has an empty name"),
+    ("Ana, and, Bo", "has an empty name"),
+    ("Ana, and and Bo", "has an empty name"),
   )
   with_files(timed_rules(), ada_in_101, () => {
     outcome = run_command("rules stays --attendants \"{names}\"")
