@@ -1335,3 +1335,18 @@ test "each attendant gets their own sheet on each day with work, unless one is n
       == if Set.of(names).size == names.size { (0, sheets) } else { (2, List<Text>()) }
   })
 }
+
+test "an option that's given twice is refused, even with the same value" with scenarios {
+  (option, value, other) = each(
+    ("--on", "2027-01-07", "2027-01-08"),
+    ("--from", "2027-01-07", "2027-01-08"),
+    ("--to", "2027-01-07", "2027-01-08"),
+    ("--attendants", "Ana", "Bo"),
+  )
+  again = "{option}{each(" ", "=")}{each(other, value)}"
+  with_files(checkouts_only, four_checkouts, () => {
+    outcome = run_command("{option} {value} rules stays {again}")
+    expect (outcome.exit_code, outcome.stdout) == (2, "")
+    expect outcome.stderr.contains("{option} was given twice")
+  })
+}
