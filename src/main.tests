@@ -1350,3 +1350,34 @@ test "an option that's given twice is refused, even with the same value" with sc
     expect outcome.stderr.contains("{option} was given twice")
   })
 }
+
+test "a decline on a lengthened stay's old checkout day brings back what that list left out"
+    with scenarios {
+  rules = two_types + """
+    Change the sheets: every third night except at checkout
+    Post which days off are next: at checkout
+    """
+  booked = "stay 2027-01-04 to 2027-01-07 in 101: Stay Well #2027-01"
+  expect_list(rules, booked, """
+    Thursday 2027-01-07
+      101  [ ] Post which days off are next  Stay Well #2027-01: checkout
+    """)
+
+  lengthened = """
+    stay 2027-01-04 to 2027-01-12 in 101: Stay Well #2027-01
+      declined 2027-01-07: Change the sheets
+    """
+  expect_list(rules, lengthened, """
+    Thursday 2027-01-07
+      101  [-] Change the sheets  Stay Well #2027-01: night 3, declined
+
+    Friday 2027-01-08
+      101  [ ] Change the sheets  Stay Well #2027-01: night 4, put off from yesterday
+
+    Monday 2027-01-11
+      101  [ ] Change the sheets  Stay Well #2027-01: night 7
+
+    Tuesday 2027-01-12
+      101  [ ] Post which days off are next  Stay Well #2027-01: checkout
+    """)
+}
