@@ -1,12 +1,12 @@
 # Notes
 
 ## Open questions about the spec
-- Who cleans a room that's left on a day off? The ticket says that no work is listed on a day off, but doesn't mention checkout jobs, and rule 5 says that they're listed on the day that the room is left. Dropping them, or putting them off, could give the next guest an uncleaned room. For now rule 5 wins: a day off on which a guest checks out or moves has a list and sheets, with just those checkout jobs.
+None.
 
 ## Rules that must always hold
 Each run works every stay out afresh from arrival, so these hold by the files as they now are, whatever an earlier list said.
 
-1. No guest waits longer for a repeating job than the rule for their room says, except over days off, and the job doesn't fall due sooner unless they declined it.
+1. No guest waits longer for a repeating job than the rule for their room says, except over days off. The job doesn't fall due sooner unless they declined it, or a day off held it and they've since moved to a room that has it less often.
 2. A declined job is due again the next working day, and later repeats count from the day it's done.
 3. A move doesn't restart or shift a guest's schedule, and the work is listed in the room that the guest has that day.
 4. A new guest starts a fresh count, whatever the last guest in that room did.
