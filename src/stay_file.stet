@@ -70,6 +70,8 @@ pub fn parse(bytes: [u8], book: Rulebook) -> StayFile {
     }
 
     invariant every Reader.read_line(line: refused) failed _ { is_reported(refused, problems) }
+
+    // A name is checked as it's read, and no later line changes it. This keeps the proof quick.
     invariant every stay in reader.stays { not has_date(source.as_seen(stay.guest)) }
 
     invariant if reader.current is :last_stay and done < lines.size {
