@@ -7,7 +7,7 @@ None.
 Each run works every stay out afresh from arrival, so these hold by the files as they now are, whatever an earlier list said.
 
 1. No guest waits longer for a repeating job than the rule for their room says, except over days off. The job doesn't fall due sooner unless they declined it, or a day off held it and they've since moved to a room that has it less often.
-2. A declined job is due again the next working day, and later repeats count from the day it's done.
+2. No repeating job is listed on a day off. One that a day off held, or that was declined, is due on the next working day, and later repeats count from the day it's done.
 3. A move doesn't restart or shift a guest's schedule, and the work is listed in the room that the guest has that day.
 4. A new guest starts a fresh count, whatever the last guest in that room did.
 5. Every room that a guest leaves, by a move or at checkout, gets its checkout jobs that day, even on a day off, and nobody can decline them.
@@ -15,42 +15,58 @@ Each run works every stay out afresh from arrival, so these hold by the files as
 7. If a rule can't be understood, it's reported with its line, and no list is printed.
 8. In a file that lists its types, no room has a type outside that list.
 9. A move or a decline below a commented-out stay never changes another guest's work.
-10. Every line of a day's list is on exactly one sheet, and a room's lines are all on the same one.
-11. No other way to cut a day's rooms into runs gives the busiest attendant fewer minutes.
-12. Without `--attendants`, `takes` and `includes` lines change no list.
-13. No repeating job is listed on a day off, and a day off holds one up only until the next working day.
-14. With no `days off` line, no day is off, so no job waits for one.
-15. No valid stay, move or decline ever becomes part of a guest's name.
-16. Every attendant who's named gets their own sheet on each day with work, or the run is refused.
+10. No valid stay, move or decline ever becomes part of a guest's name.
+11. Every attendant who's named gets their own sheet on each day with work, or the run is refused.
+12. Every row of a day's list is on exactly one sheet, and a room's rows are all on the same one.
+13. No other way to cut a day's rooms into runs gives the busiest attendant fewer minutes.
 
 ## Other rules that a user would notice
-- Days with no work are left out. If none has any, the program prints "No work is due."
-- Rooms are listed by any letters before their number, then by the number, and then by the rest as text, so 2-10 comes before 2-9. A room's jobs are in the order of their first rules. Guests who share a line are in the stay file's order, which needn't be the order of their dates.
-- Repeating work is due on the day of checkout too, unless its rule says `except at checkout`. A job that's declined on that day isn't due again.
-- After a move, the new room's interval applies to the nights since the job was last done, or since arrival. If they've already reached it, the job is due on the day of the move. So a suite's job for every third night falls on nights 4, 7 and 10 for a guest who moves into a suite on night 4.
-- A declined job waits while no rule calls for it in the guest's room, and is still owed if they move on to a room that has it.
-- A job that fell due on a day off is owed as a declined one is. So it's listed on the next working day even if the guest has moved to a room that has it less often, and it waits while no rule calls for it in their room. It's dropped if they check out first, or on that day under `except at checkout`.
-- A job that's due for two reasons is marked as declined only if it was declined for both, so a checkout job is still done.
-- Declining a job that isn't due, or is due only as a checkout job, changes nothing. If the line names the job and that day is among those asked for, it gets a warning on standard error that says which, and the lists are still printed.
-- Declining a job that no rule repeats is a mistake, and no job can be called "everything".
-- Two stays can't have one room on the same night, but a room can change hands within a day. A stay of no nights in the middle of another's is a double booking too.
-- Every stay needs a checkout date. A far-off one works with `--on` or `--to`, but without either, every day up to it is listed, which can use up the memory.
-- A stay can have no nights, and a guest can move on any day of it, even twice. Each room that they leave gets its checkout jobs.
+
+### Both files
+- Files have to be UTF-8. A line ends with LF, CR LF or CR, or with a word processor's line break: U+2028, U+2029 or a vertical tab.
+- Turkish capitals make different names, so `değişim` and `DEĞİŞİM` are two jobs.
+
+### Rooms and types
+- Every room and type that's used has to be declared, anywhere in the rules file, and a room only once. A listed type needn't have rooms, but neither a rule nor a time can name a type that has none.
+- Leading zeros don't matter in a room's number, so 007 is room 7. A range may have letters around its numbers, as in `A1 to A20`, but only a name's first number counts up, so `2-1 to 2-9` is refused.
+- A type's name, on a `rooms` or a `types are` line, can't contain a comma, a colon, `#`, "and", "are" or "except". Nor can it end as a rule does, like "vacuumed daily" or "aired weekly in suites", since that line is taken for a rule with no colon.
+- The names on a `types are` line are separated as they are after `in`. A second such line is a mistake.
+
+### Jobs, times and days off
+- No job can be called "everything".
 - `days off are` and `types are` are refused at the start of a job's name only as whole words, so "Days off area" is a job.
-- In a guest's name, a date's shape counts even if it's no real day, is inside a longer number or has unseen characters in it. Only 0 to 9 and the plain hyphen make that shape, as in a stay's dates.
-- A commented-out stay may have any number of `#` before it, with or without spaces, and only its first two words matter. The second has to be a real date, written as in a stay, so `# stay 2027-02-30` is an ordinary comment.
-- Every room and room type that's used has to be declared, anywhere in the rules file, and a room only once. A type's name can't contain a comma, a colon, `#`, "and", "are" or "except". Nor can it end as a rule does, like "vacuumed daily" or "aired weekly in suites", since that line is taken for a rule with no colon.
-- The names on a `types are` line are separated as they are after `in`, and follow the rules for a type's name. A listed type needn't have rooms, but a rule can't name a type that has none. A second such line is a mistake, and rooms aren't checked against a list that can't be understood.
-- With no `types are` line, a type that's named neither after `in` nor after `except in`, by a rule or a time, gets one warning, with its first `rooms` line. These come once the rules file is accepted, whichever days are asked for, and even if the stay file is refused.
 - `every first` and `every 1st` are refused with `night` or `day`, and the message suggests `daily`. `every 1 night` and `every one night` mean daily.
-- A time's number is written in digits, or as a word up to ten. It can't have `except in`, and like a rule it can't name a type that has no rooms. One line may name a type twice, but a second line is a mistake even if its minutes are the same.
+- A time's number is written in digits, or as a word up to ten. A time can't have `except in`. One line may name a type twice, but a second line is a mistake even if its minutes are the same.
+- With `--attendants`, a job needs a time even where another always includes it.
 - All that follows `includes` is one job's name, even if it has commas or "and". A full stop at the end is dropped, unless a job's name has it. Saying the same thing twice isn't a mistake.
 - The items of a `days off` line are separated as types are after `in`, and the line may end with a full stop. With a colon, it's a mistake. Only weekdays' names count toward all seven, so dates can close the hotel for any length of time.
-- A `takes`, `includes` or `days off` line that's a mistake doesn't count against those below it. If none of a job's rules can be understood, then the lines that name that job are reported too.
-- With `--attendants`, a missing time is reported at each rule that needs it, once the rules file has no other mistakes. A job needs a time even where another always includes it.
-- Attendants' names are compared as jobs' are, so spacing, unseen characters and the style of an apostrophe don't make a new one. Each is printed as it was given, once it's trimmed. Only spaces and commas end a word, so `Di-and-Ed` and `Bo and/or Cy` are one name each.
-- A room whose lines count no minutes is shared out like any other. A guest who enters and leaves a room on one day doesn't make it a rush, unless another guest enters or leaves it too. `RUSH` comes one space after the room's name, in the same column.
-- A job is printed as its first rule spells it, and a guest's or a room's name as the stay file has it. Rooms are ordered as if their apostrophes were straight. Turkish capitals make different names, so `değişim` and `DEĞİŞİM` are two jobs.
-- Leading zeros don't matter in a room's number, so 007 is room 7. A range may have letters around its numbers, as in `A1 to A20`, but only a name's first number counts up, so `2-1 to 2-9` is refused.
-- A line ends with LF, CR LF or CR, or with a word processor's line break: U+2028, U+2029 or a vertical tab.
-- Files have to be UTF-8, and a file's other mistakes are reported once it is. The stay file isn't read until the rules file has no mistakes, and double bookings are reported once its other mistakes are mended. The moves and declines below a bad stay line, or below a line that starts with an unknown word, aren't checked until that's mended, and a bad move can make the next one look wrong.
+
+### Stays
+- Every stay needs a checkout date. A far-off one works with `--on` or `--to`, but without either, every day up to it is listed, which can use up the memory.
+- A stay can have no nights, and a guest can move on any day of it, even twice.
+- Two stays can't have one room on the same night, but a room can change hands within a day. A stay of no nights in the middle of another's is a double booking too.
+- Declining a job that no rule repeats is a mistake.
+- In a guest's name, a date's shape counts even if it's no real day, is inside a longer number or has unseen characters in it. Only 0 to 9 and the plain hyphen make that shape, as in a stay's dates.
+- A commented-out stay may have any number of `#` before it, with or without spaces, and only its first two words matter. The second has to be a real date, written as in a stay, so `# stay 2027-02-30` is an ordinary comment.
+
+### When work is due
+- Repeating work is due on the day of checkout too, unless its rule says `except at checkout`.
+- After a move, the new room's interval applies to the nights since the job was last done, or since arrival. If they've already reached it, the job is due on the day of the move. So a suite's job for every third night falls on nights 4, 7 and 10 for a guest who moves into a suite on night 4.
+- A job that was declined, or that fell due on a day off, is still owed. So it's listed on the next working day even if the guest has moved to a room that has it less often. It waits while no rule calls for it in their room, and is due if they move on to a room that has it. It's dropped if they check out first, or on that day under `except at checkout`.
+- Declining a job that isn't due, or is due only as a checkout job, changes nothing.
+
+### Lists and sheets
+- Days with no work are left out. If none has any, the program prints "No work is due."
+- Rooms are listed by any letters before their number, then by the number, and then by the rest as text, so 2-10 comes before 2-9. Their apostrophes count as straight. A room's jobs are in the order of their first rules. Guests who share a row are in the stay file's order, which needn't be the order of their dates.
+- A job is printed as its first rule spells it, a guest's or a room's name as the stay file has it, and an attendant's as it was given, once it's trimmed.
+- A job that's due for two reasons is marked as declined only if it was declined for both, so a checkout job is still done.
+- Attendants' names are compared as jobs' are, so spacing, unseen characters and the style of an apostrophe don't make a new one. Only spaces and commas end a word, so `Di-and-Ed` and `Bo and/or Cy` are one name each.
+- A room whose rows count no minutes is shared out like any other.
+- A guest who enters and leaves a room on one day doesn't make it a rush, unless another guest enters or leaves it too. `RUSH` comes one space after the room's name, in the same column.
+
+### Mistakes and warnings
+- Some mistakes are reported only once others are mended. A file has to be UTF-8 first. The stay file isn't read until the rules file has no mistakes. Missing times, each at the rule that needs it, come after the rules file's other mistakes, and double bookings after the stay file's.
+- Rooms aren't checked against a list of types that can't be understood. A `takes`, `includes` or `days off` line that's a mistake doesn't count against those below it. If none of a job's rules can be understood, then the lines that name that job are reported too.
+- The moves and declines below a bad stay line, or below a line that starts with an unknown word, aren't checked until that's mended, and a bad move can make the next one look wrong.
+- With no `types are` line, a type that's named neither after `in` nor after `except in`, by a rule or a time, gets one warning, with its first `rooms` line. These come once the rules file is accepted, whichever days are asked for, and even if the stay file is refused.
+- A decline that changes nothing gets a warning if its line names the job and its day is among those asked for. The warning says whether the job isn't due or is a checkout job.
