@@ -4,32 +4,10 @@ import unicode
 import zone
 import ./days_off { DaysOff }
 import ./jobs { Job }
+import ./period { Period }
 import ./rooms { Room, RoomKey }
 import ./stays { Day, Stay }
 import ./work { Task }
-
-// The days to list, including both ends. An end that's none is open.
-pub data Period { first: Day?, last: Day? }
-
-pub spec fn Period.includes(self, day: Int) -> Bool {
-  (if @first is some(first) { first <= day }) and (if @last is some(last) { day <= last })
-}
-
-fn Period.touches(self, first: Day, last: Day) -> Bool {
-  (@first else last) <= last and first <= (@last else first)
-}
-
-pub fn Period.has(self, day: Day) -> Bool {
-  claim result == @includes(day)
-
-  @touches(day, day)
-}
-
-// Returns the last day of the stay that has to be worked out, which may be long before its
-// checkout.
-pub fn Period.last_day_of(self, stay: Stay) -> Day {
-  min(@last else stay.departure(), stay.departure())
-}
 
 pub type Item { stay: read Stay, pub readonly job: read Job, task: Task }
   where task.leg < stay.legs.size

@@ -5,7 +5,8 @@ import cli
 import io
 import time
 import ./attendants
-import ./day_list { Period }
+import ./day_list
+import ./period { Period }
 import ./rulebook
 import ./rush
 import ./sheets

@@ -1,6 +1,6 @@
 // Finds the rooms that one guest leaves and another enters on the same day. Each stay is its own
 // guest, whatever its name.
-import ./day_list { Period }
+import ./period { Period }
 import ./rooms { RoomKey }
 import ./stays { Day, Stay }
 

@@ -1,6 +1,6 @@
 // Finds what's allowed in either file, but is likely to be a slip.
 import printf
-import ./day_list { Period }
+import ./period { Period }
 import ./rulebook { Rulebook }
 import ./source { Problem }
 import ./stay_file { StayFile }
