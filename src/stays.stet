@@ -25,8 +25,6 @@ pub fn Stay.arrival(self) -> Day { @legs[0].first_day }
 
 pub fn Stay.departure(self) -> Day { @legs[@legs.size - 1].last_day }
 
-pub fn Stay.nights(self) -> Int { @departure() - @arrival() }
-
 // Whether the guest has this leg's room that night, or checks out of it that day.
 pub spec fn Stay.is_in(self, leg: Int, day: Int) -> Bool {
   @legs.get(leg) is some(part)

@@ -4,7 +4,7 @@ test "the guest is in the new room from the day of a move" {
   var stay = stay_in(101, 10, 15)
   stay.move(12, room(102), 2)
   expect [10, 11, 12, 15].map(day => stay.leg_on(day)) == [0, 0, 1, 1]
-  expect stay.nights() == 5
+  expect (stay.arrival(), stay.departure()) == (10, 15)
 }
 
 test "a guest can move on the first day, twice in a day, and on the last day" {

@@ -142,17 +142,13 @@ fn repeats(stay: Stay, job: Job, days_off: DaysOff, last: Day) -> List<Task> {
   require stay.arrival() <= last <= stay.departure()
 
   // There's a task for just the days when the job is due, in the room that the guest has then.
-  claim every night, status in statuses_until(stay, job, days_off, last) {
-    status.is_due() == result.any(task => task.day == stay.arrival() + night)
-  }
-
-  claim every task in result {
-    task.leg == stay.leg_on(task.day)
-      and (task.reason is :declined) == stay.declines.has(Decline { job: job.id, day: task.day })
-  }
-
   claim every task: Task {
     result.has(task) == is_repeat(task, stay, statuses_until(stay, job, days_off, last))
+  }
+
+  // That claim takes the schedule's word for what was declined. This one goes by the stay itself.
+  claim every task in result {
+    (task.reason is :declined) == stay.declines.has(Decline { job: job.id, day: task.day })
   }
 
   found = statuses_until(stay, job, days_off, last)
@@ -185,14 +181,6 @@ fn repeats(stay: Stay, job: Job, days_off: DaysOff, last: Day) -> List<Task> {
 // A room that's left in a move needs its checkout jobs too, before another guest can have it.
 // That's so even on a day off.
 pub fn checkouts(stay: Stay, job: Job) -> List<Task> {
-  claim every at, leg in stay.legs {
-    job.has_checkout_rule(leg.room.room_type) == result.any(task => task.leg == at)
-  }
-
-  claim every task in result {
-    task.day == stay.legs[task.leg].last_day and task.reason is :checkout | :move_out
-  }
-
   claim every task: Task { result.has(task) == is_checkout(task, stay, job) }
 
   var tasks = List<Task>()
