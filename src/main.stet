@@ -7,13 +7,13 @@ import time
 import ./attendants
 import ./day_list
 import ./period { Period }
-import ./rulebook
+import ./rulebook { Rulebook }
 import ./rush
 import ./sheets
 import ./source { Problems }
-import ./stay_file
-import ./stays { Day }
-import ./warnings
+import ./stay_file { StayFile }
+import ./stays { Day, Stay }
+import ./warnings { Warning }
 import ./work
 
 type Names = Text
@@ -63,6 +63,25 @@ fn rejection(file: cli.File, problems: Problems) -> Failure {
   Failure { exit_code: 1, message: described.join("\n") }
 }
 
+fn warn(file: cli.File, found: [Warning]) {
+  for warning in found { io.print_error(warning.describe(file.text())) }
+}
+
+fn load_rules(options: Options) -> Rulebook {
+  bytes = read(options.rules)
+  book = rulebook.parse(bytes) catch e { fail rejection(options.rules, e) }
+  if options.attendants is not none {
+    book.check_times() catch e { fail rejection(options.rules, e) }
+  }
+
+  book
+}
+
+fn load_stays(options: Options, book: Rulebook) -> StayFile {
+  bytes = read(options.stays)
+  stay_file.parse(bytes, book) catch e { fail rejection(options.stays, e) }
+}
+
 fn print_lists(days: [Day], by_day: day_list.ByDay) fails io.Error {
   claim if succeeds { io.printed() == day_list.printout(days, by_day) }
 
@@ -73,6 +92,21 @@ fn print_sheets(days: [Day], by_day: day_list.ByDay, plan: sheets.Plan) fails io
   claim if succeeds { io.printed() == sheets.printout(days, by_day, plan) }
 
   io.with_stdout(add => sheets.write(days, by_day, plan, add))
+}
+
+fn print_work(options: Options, book: Rulebook, stays: [Stay]) fails io.Error {
+  period = options.period()
+  by_day = day_list.gather(book.jobs, book.days_off, stays, period)
+  days = day_list.listed_days(by_day)
+  if options.attendants is some(list) {
+    print_sheets(days, by_day, sheets.Plan {
+      names: attendants.names(list),
+      efforts: book.efforts,
+      rushes: rush.find(stays, period),
+    })
+  } else {
+    print_lists(days, by_day)
+  }
 }
 
 fn run(options: Options) {
@@ -120,38 +154,13 @@ fn run(options: Options) {
     if options.period().last is some(last) { day <= last }
   }
 
-  rules_bytes = read(options.rules)
-  book = rulebook.parse(rules_bytes) catch e { fail rejection(options.rules, e) }
-  if options.attendants is not none {
-    book.check_times() catch e { fail rejection(options.rules, e) }
-  }
+  book = load_rules(options)
+  warn(options.rules, warnings.about_rules(book))
 
-  for warning in warnings.unnamed_types(book) {
-    io.print_error(warning.describe(options.rules.text()))
-  }
+  guests = load_stays(options, book)
+  warn(options.stays, warnings.about_stays(guests, book, options.period()))
 
-  stays_bytes = read(options.stays)
-  guests = stay_file.parse(stays_bytes, book) catch e { fail rejection(options.stays, e) }
-  if warnings.no_stays(guests, options.stays.text()) is some(warning) { io.print_error(warning) }
-
-  period = options.period()
-  for warning in warnings.idle_declines(guests, book, period) {
-    io.print_error(warning.describe(options.stays.text()))
-  }
-
-  by_day = day_list.gather(book.jobs, book.days_off, guests.stays, period)
-  days = day_list.listed_days(by_day)
-  {
-    if options.attendants is some(list) {
-      print_sheets(days, by_day, sheets.Plan {
-        names: attendants.names(list),
-        efforts: book.efforts,
-        rushes: rush.find(guests.stays, period),
-      })
-    } else {
-      print_lists(days, by_day)
-    }
-  } catch e {
+  print_work(options, book, guests.stays) catch e {
     fail Failure { exit_code: 3, message: "roomservice: the list is incomplete: {e}" }
   }
 }

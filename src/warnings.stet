@@ -2,13 +2,30 @@
 import printf
 import ./period { Period }
 import ./rulebook { Rulebook }
-import ./source { Problem }
+import ./source { Line, Problem }
 import ./stay_file { StayFile }
 import ./work
 
+// `line` is none if the warning is about the whole file.
+pub data Warning { line: Line?, message: Text }
+
+pub fn Warning.describe(self, file: Str) -> Text {
+  message = "warning: {@message}"
+  line = @line else return printf.replace_control_chars("{file}: {message}")
+  Problem { line, message }.describe(file)
+}
+
+pub fn about_rules(book: Rulebook) -> List<Warning> { unnamed_types(book) }
+
+// One about the whole file comes first, and the others are in the order of their lines.
+pub fn about_stays(file: StayFile, book: Rulebook, period: Period) -> List<Warning> {
+  found = no_stays(file) + idle_declines(file, book, period)
+  found.sorted_by(warning => warning.line?.number else 0)
+}
+
 // A type that no rule or time names may be a mistyped name, or a rule that was read as a rooms
 // line.
-pub fn unnamed_types(book: Rulebook) -> List<Problem> {
+fn unnamed_types(book: Rulebook) -> List<Warning> {
   var named = Set.of(book.efforts.named_types())
   for job in book.jobs {
     for rule in job.rules {
@@ -17,23 +34,23 @@ pub fn unnamed_types(book: Rulebook) -> List<Problem> {
   }
 
   hint = `a "types are" line would check the names`
-  book.unchecked_types().filter(declared => not named.has(declared.id)).map(declared => Problem {
+  book.unchecked_types().filter(declared => not named.has(declared.id)).map(declared => Warning {
     line: declared.line,
-    message: "warning: no rule names the type \"{declared.name}\"; {hint}",
+    message: "no rule names the type \"{declared.name}\"; {hint}",
   })
 }
 
 // A file with no stays may have been emptied by accident, so it mustn't look like a quiet day.
-pub fn no_stays(file: StayFile, file_name: Str) -> Text? {
-  if not file.stays.is_empty() { return none }
-  printf.replace_control_chars("{file_name}: warning: this file has no stays")
+fn no_stays(file: StayFile) -> List<Warning> {
+  if not file.stays.is_empty() { return [] }
+  [Warning { line: none, message: "this file has no stays" }]
 }
 
 // Declining a job that isn't due may be a wrong date. It isn't an error, since a change to the
 // rules can make it true of old lines, and that mustn't stop today's list.
-pub fn idle_declines(file: StayFile, book: Rulebook, period: Period) -> List<Problem> {
+fn idle_declines(file: StayFile, book: Rulebook, period: Period) -> List<Warning> {
   listed = file.named_declines.filter(decline => period.has(decline.day))
-  var found = List<Problem>()
+  var found = List<Warning>()
   for (stay_at, job_id), declines in listed.group_by(decline => (decline.stay, decline.job)) {
     stay = file.stays[stay_at]
     job = book.jobs[job_id]
@@ -42,11 +59,11 @@ pub fn idle_declines(file: StayFile, book: Rulebook, period: Period) -> List<Pro
       if not statuses[decline.day - stay.arrival()].is_due() {
         is_at_checkout = work.checkouts(stay, job).any(task => task.day == decline.day)
         why = if is_at_checkout { "is a checkout job" } else { "isn't due" }
-        message = "warning: \"{job.name}\" {why} that day, so this changes nothing"
-        found.push(Problem { line: decline.line, message })
+        message = "\"{job.name}\" {why} that day, so this changes nothing"
+        found.push(Warning { line: decline.line, message })
       }
     }
   }
 
-  found.sorted_by(problem => problem.line.number)
+  found
 }
