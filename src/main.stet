@@ -101,7 +101,7 @@ fn print_work(options: Options, book: Rulebook, stays: [Stay]) fails io.Error {
   if options.attendants is some(list) {
     print_sheets(days, by_day, sheets.Plan {
       names: attendants.names(list),
-      efforts: book.efforts,
+      workload: book.workload,
       rushes: rush.find(stays, period),
     })
   } else {
@@ -138,7 +138,7 @@ fn run(options: Options) {
         if options.attendants is some(list) {
           any print_sheets(plan: plan) returned _ {
             plan.names == attendants.names(list)
-              and identical(plan.efforts, book.efforts)
+              and identical(plan.workload, book.workload)
               and identical(plan.rushes, rush.find(guests.stays, options.period()))
               and io.printed() == sheets.printout(days, by_day, plan)
           }

@@ -4,7 +4,8 @@ import sim
 import server/scenarios { CommandResult, run_command, start_command, write_file }
 import ./helpers { Unseen, sprinkled }
 import ./model_hotel {
-  Chore, Closure, Closures, Efforts, Hotel, Kind, Kinds, Place, Policy, Step, Time, Where, date,
+  Chore, Closure, Closures, Workload, Hotel, Kind, Kinds, Place, Policy, Step, Estimate, Where,
+  date,
 }
 
 const usual_rules = """
@@ -1086,11 +1087,11 @@ test "any day or range of days has just its part of the model's lists" (
 
 type FewAttendants = Int where 1 <= it <= 4
 
-fn expect_same_sheets(hotel: Hotel, order: [Int], take given: Efforts, attendants: Int) {
-  for chore in Chore.all { given.times.push(Time { chore, kind: none, minutes: 5 }) }
-  efforts = hotel.allowed(given)
+fn expect_same_sheets(hotel: Hotel, order: [Int], take given: Workload, attendants: Int) {
+  for chore in Chore.all { given.times.push(Estimate { chore, kind: none, minutes: 5 }) }
+  workload = hotel.allowed(given)
   names = List.filled_by(attendants, at => "A{at}").join(",")
-  with_files(efforts.lines() + hotel.rules_file(), hotel.stay_file(order), () => {
+  with_files(workload.lines() + hotel.rules_file(), hotel.stay_file(order), () => {
     expect_days(hotel, order, "", 0, hotel.today)
 
     day = hotel.today / 2
@@ -1098,7 +1099,8 @@ fn expect_same_sheets(hotel: Hotel, order: [Int], take given: Efforts, attendant
     for (options, first, last) in periods {
       outcome = run_command("rules stays --attendants {names} {options}")
       expect (outcome.exit_code, outcome.stderr) == (0, hotel.warnings(order, first, last))
-      expect unpadded_lines(outcome.stdout) == hotel.sheets(order, first, last, efforts, attendants)
+      expect unpadded_lines(outcome.stdout)
+        == hotel.sheets(order, first, last, workload, attendants)
     }
   })
 }
@@ -1106,12 +1108,12 @@ fn expect_same_sheets(hotel: Hotel, order: [Int], take given: Efforts, attendant
 test "the sheets match the model's, and its times change no list" (
   policies: [Policy; 4],
   steps: List<Step>,
-  efforts: Efforts,
+  workload: Workload,
   attendants: FewAttendants,
   seed: u64,
 ) with scenarios {
   hotel = Hotel.after(policies, steps)
-  expect_same_sheets(hotel, hotel.shuffled_guests(seed), efforts, attendants)
+  expect_same_sheets(hotel, hotel.shuffled_guests(seed), workload, attendants)
 }
 
 // Generated steps seldom fill the hotel, or have a room change hands within a day.
@@ -1132,20 +1134,20 @@ fn busy_hotel(seed: u64, closures: [Closure] = []) -> Hotel {
   Hotel.after(policies, steps, closures)
 }
 
-test "they match in a busy hotel" (efforts: Efforts, attendants: FewAttendants, seed: u64)
+test "they match in a busy hotel" (workload: Workload, attendants: FewAttendants, seed: u64)
     with scenarios {
   hotel = busy_hotel(seed)
-  expect_same_sheets(hotel, hotel.shuffled_guests(seed), efforts, attendants)
+  expect_same_sheets(hotel, hotel.shuffled_guests(seed), workload, attendants)
 }
 
 test "just the rules that lack a time somewhere are reported, and only for sheets" (
   policies: [Policy; 4],
-  given: Efforts,
+  given: Workload,
 ) with scenarios {
   hotel = Hotel.after(policies, [])
-  efforts = hotel.allowed(given)
-  expected = hotel.untimed_lines(efforts).map(number => "rules, line {number}")
-  with_files(hotel.rules_file() + efforts.lines(), "", () => {
+  workload = hotel.allowed(given)
+  expected = hotel.untimed_lines(workload).map(number => "rules, line {number}")
+  with_files(hotel.rules_file() + workload.lines(), "", () => {
     expect run_command("rules stays")
       == CommandResult { stdout: "No work is due.\n", stderr: no_stays }
 
@@ -1174,12 +1176,12 @@ test "with days off, any day or range of days has the model's lists" (
 
 test "with days off, a busy hotel has the model's lists and sheets" (
   closures: Closures,
-  efforts: Efforts,
+  workload: Workload,
   attendants: FewAttendants,
   seed: u64,
 ) with scenarios {
   hotel = busy_hotel(seed, closures)
-  expect_same_sheets(hotel, hotel.shuffled_guests(seed), efforts, attendants)
+  expect_same_sheets(hotel, hotel.shuffled_guests(seed), workload, attendants)
 }
 
 // Generated steps seldom hold a job over a day off and then move to a room with other rules.

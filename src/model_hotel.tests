@@ -307,26 +307,26 @@ pub fn Hotel.warnings(self, order: [Int], first: Int, last: Int) -> Text {
 pub type Minutes = Int where 1 <= it <= 600
 
 // A chore's time in one kind of room, or with no kind, in all the others.
-pub data Time { chore: Chore, kind: Kind?, minutes: Minutes }
+pub data Estimate { chore: Chore, kind: Kind?, minutes: Minutes }
 
 // `includer` is the chore that includes the other one.
-pub data Efforts { times: List<Time>, includer: Chore? }
+pub data Workload { times: List<Estimate>, includer: Chore? }
 
 fn Hotel.has_rule_for(self, chore: Chore) -> Bool { @policies.any(policy => policy.chore == chore) }
 
 // Leaves out what would be a mistake: a second time, or a chore that has no rule.
-pub fn Hotel.allowed(self, efforts: Efforts) -> Efforts {
-  var times = List<Time>()
-  for given in efforts.times {
+pub fn Hotel.allowed(self, workload: Workload) -> Workload {
+  var times = List<Estimate>()
+  for given in workload.times {
     is_second = times.any(other => other.chore == given.chore and other.kind == given.kind)
     if @has_rule_for(given.chore) and not is_second { times.push(given) }
   }
 
   has_both = Chore.all.all(chore => @has_rule_for(chore))
-  Efforts { times, includer: if has_both { efforts.includer } else { none } }
+  Workload { times, includer: if has_both { workload.includer } else { none } }
 }
 
-pub fn Efforts.lines(self) -> Text {
+pub fn Workload.lines(self) -> Text {
   var text = ""
   for given in @times {
     rooms = if given.kind is some(kind) { " in {kind.name}" } else { "" }
@@ -340,7 +340,7 @@ pub fn Efforts.lines(self) -> Text {
   }
 }
 
-fn Efforts.minutes(self, chore: Chore, place: Place) -> Int? {
+fn Workload.minutes(self, chore: Chore, place: Place) -> Int? {
   for kind in [some(place.kind), none] {
     for given in @times {
       if given.chore == chore and given.kind == kind { return given.minutes }
@@ -351,11 +351,11 @@ fn Efforts.minutes(self, chore: Chore, place: Place) -> Int? {
 }
 
 // Returns the numbers of the lines of `rules_file` that cover a room where their chore has no time.
-pub fn Hotel.untimed_lines(self, efforts: Efforts) -> List<Int> {
+pub fn Hotel.untimed_lines(self, workload: Workload) -> List<Int> {
   var found = List<Int>()
   for at, policy in @policies {
     is_untimed = Place.all.any(place => {
-      policy.covers(policy.chore, place) and efforts.minutes(policy.chore, place) is none
+      policy.covers(policy.chore, place) and workload.minutes(policy.chore, place) is none
     })
 
     if is_untimed { found.push(rooms_lines.lines().size + at + 1) }
@@ -375,33 +375,38 @@ fn Hotel.is_rush(self, day: Int, place: Place) -> Bool {
 }
 
 // Returns the minutes that an entry counts, or none if it's included in another.
-fn Hotel.counted(self, entry: Entry, efforts: Efforts) -> Int? {
+fn Hotel.counted(self, entry: Entry, workload: Workload) -> Int? {
   if entry.is_declined() { return 0 }
   is_included = @entries.any(other => {
     other.day == entry.day
       and other.place == entry.place
       and other.chore != entry.chore
-      and efforts.includer == other.chore
+      and workload.includer == other.chore
       and not other.is_declined()
   })
 
   if is_included { return none }
-  efforts.minutes(entry.chore, entry.place) else panic("the test gives every chore a time")
+  workload.minutes(entry.chore, entry.place) else panic("the test gives every chore a time")
 }
 
-fn Hotel.room_minutes(self, day: Int, place: Place, efforts: Efforts) -> Int {
+fn Hotel.room_minutes(self, day: Int, place: Place, workload: Workload) -> Int {
   here = @entries.filter(entry => entry.day == day and entry.place == place)
-  here.sum(entry => @counted(entry, efforts) else 0)
+  here.sum(entry => @counted(entry, workload) else 0)
 }
 
 // Returns the lines below the heading of the sheet for these rooms.
-fn Hotel.sheet(self, order: [Int], day: Int, run: [Place], efforts: Efforts) -> List<Text> {
+fn Hotel.sheet(self, order: [Int], day: Int, run: [Place], workload: Workload) -> List<Text> {
   var lines = List<Text>()
   for is_rush in [true, false] {
     for entry in @entries {
       if entry.day != day or not run.has(entry.place) { continue }
       if @is_rush(day, entry.place) != is_rush { continue }
-      takes = if @counted(entry, efforts) is some(minutes) { " {minutes} min" } else { " included" }
+      takes = if @counted(entry, workload) is some(minutes) {
+        " {minutes} min"
+      } else {
+        " included"
+      }
+
       lines.push(entry.line(order, if is_rush { " RUSH" } else { "" }, takes))
     }
   }
@@ -415,7 +420,7 @@ pub fn Hotel.sheets(
   order: [Int],
   first: Int,
   last: Int,
-  efforts: Efforts,
+  workload: Workload,
   attendants: Int,
 ) -> List<Text> {
   var lines = List<Text>()
@@ -423,12 +428,12 @@ pub fn Hotel.sheets(
     places = Place.all.filter(place => @entries.any(e => e.day == day and e.place == place))
     if places.is_empty() { continue }
 
-    minutes = places.map(place => @room_minutes(day, place, efforts))
+    minutes = places.map(place => @room_minutes(day, place, workload))
     var start = 0
     for attendant, length in model_sharing.run_lengths(minutes, attendants) {
       if not lines.is_empty() { lines.push("") }
       lines.push("{heading(day)}: A{attendant}, {minutes[start..start + length].sum()} min")
-      lines.append(@sheet(order, day, places[start..start + length], efforts))
+      lines.append(@sheet(order, day, places[start..start + length], workload))
       start += length
     }
   }

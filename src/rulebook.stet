@@ -1,10 +1,10 @@
 // Reads the rules file. README.md has its grammar.
 import time
 import ./days_off { DayOff, DaysOff, NoWeekdayLeft, Weekday }
-import ./effort { Efforts, Minutes, Rooms, Time }
 import ./jobs { Interval, Job, Repeat, RoomType, Rule, Scope }
 import ./rooms { Declaration, Directory, Range, Room }
 import ./source { Line, Mistake, Problem, Problems, Words, is_reported }
+import ./workload { Estimate, Minutes, TimeScope, Workload }
 
 type RoomTypes = Map<Text, RoomType>  // by name key
 type JobIds = Map<Text, Size>         // by name key
@@ -39,7 +39,7 @@ pub type Rulebook {
   job_ids: JobIds = Map(),
   rule_lines: List<RuleLine> = [],
   hotel: Hotel,
-  pub readonly efforts: Efforts = Efforts(),
+  pub readonly workload: Workload = Workload(),
   pub readonly days_off: DaysOff = DaysOff(),
 }
   // Each job has its own id and its own name, so the lists can't have one job under two ids.
@@ -79,17 +79,23 @@ spec fn Rulebook.has_rule(self, named: NamedRule) -> Bool {
     and job.rules.has(named.rule)
 }
 
-// Whether what this line says of a job's time or parts is among the efforts.
-spec fn is_in_force(line: Line, efforts: Efforts, job_ids: JobIds, room_types: RoomTypes) -> Bool {
-  read_effort(line.text, job_ids, room_types) returns effort and effort.is_in(efforts, line.number)
+// Whether what this line says of a job's time or parts is in the workload.
+spec fn is_in_force(
+  line: Line,
+  workload: Workload,
+  job_ids: JobIds,
+  room_types: RoomTypes,
+) -> Bool {
+  read_statement(line.text, job_ids, room_types) returns statement
+    and statement.is_in(workload, line.number)
 }
 
-spec fn Effort.is_in(self, efforts: Efforts, line: Int) -> Bool {
+spec fn Statement.is_in(self, workload: Workload, line: Int) -> Bool {
   match self {
-    :takes(job, minutes, places) => every rooms in places {
-      efforts.has_time(job, rooms, Time { minutes, line })
+    :takes(job, minutes, scopes) => every scope in scopes {
+      workload.has_time(job, scope, Estimate { minutes, line })
     }
-    :includes(job, part) => efforts.has_part(job, part)
+    :includes(job, part) => workload.has_part(job, part)
   }
 }
 
@@ -140,8 +146,8 @@ pub fn parse(bytes: [u8]) -> Rulebook {
     source.lines(bytes) returns lines and every line in lines {
       if is_rule(line) {
         result.follows(line)
-      } else if is_effort(line) {
-        is_in_force(line, result.efforts, result.job_ids, result.hotel.room_types)
+      } else if is_workload(line) {
+        is_in_force(line, result.workload, result.job_ids, result.hotel.room_types)
       } else if is_days_off(line) {
         takes_off(line, result.days_off)
       } else {
@@ -168,7 +174,7 @@ pub fn parse(bytes: [u8]) -> Rulebook {
         if is_rule(line) {
           is_reported(line, found) == (read_named_rule(line.text, hotel.room_types) fails)
         } else {
-          is_effort(line) or is_days_off(line) or is_reported(line, found) or hotel.follows(line)
+          is_workload(line) or is_days_off(line) or is_reported(line, found) or hotel.follows(line)
         }
       }
   }
@@ -182,12 +188,13 @@ pub fn parse(bytes: [u8]) -> Rulebook {
 
   lines = source.lines(bytes)
 
-  // Rooms are read first and efforts last, so that a line can name a type or a job that's below it.
+  // Rooms are read first and the workload last, so that a line can name a type or a job that's
+  // below it.
   (hotel, room_problems) = read_hotel(lines)
   var book = Rulebook { hotel }
   rule_problems = book.add_rules(lines)
-  (efforts, effort_problems) = read_efforts(lines, book.job_ids, book.hotel.room_types)
-  book.efforts = efforts
+  (workload, effort_problems) = read_workload(lines, book.job_ids, book.hotel.room_types)
+  book.workload = workload
   (days_off, day_problems) = find_days_off(lines)
   book.days_off = days_off
 
@@ -215,12 +222,12 @@ pub fn parse(bytes: [u8]) -> Rulebook {
 fn is_about_a_job(line: Line) -> Bool { line.text.has(':') }
 
 // Whether it says what a job takes or includes, and not when it's due.
-fn is_effort(line: Line) -> Bool {
+fn is_workload(line: Line) -> Bool {
   words = words_of(line.text.cut(':').1 else "")
   is_about_a_job(line) and (words.next_is("takes") or words.next_is("includes"))
 }
 
-fn is_rule(line: Line) -> Bool { is_about_a_job(line) and not is_effort(line) }
+fn is_rule(line: Line) -> Bool { is_about_a_job(line) and not is_workload(line) }
 
 fn is_type_list(line: Line) -> Bool {
   var words = Words(line.text)
@@ -344,7 +351,7 @@ pub fn Rulebook.check_times(self) {
   var problems = List<Problem>()
   for rule in @rule_lines {
     untimed = @hotel.declared_types.filter(declared => {
-      rule.scope.covers(declared.id) and @efforts.minutes(rule.job, declared.id) is none
+      rule.scope.covers(declared.id) and @workload.minutes(rule.job, declared.id) is none
     })
 
     if untimed.is_empty() { continue }
@@ -598,42 +605,46 @@ fn unknown_room_type(name: Str, room_types: RoomTypes) -> Mistake {
   Mistake { message: "no rooms are declared as \"{name}\"{hint}" }
 }
 
-fn read_efforts(lines: [Line], job_ids: JobIds, room_types: RoomTypes) -> (Efforts, List<Problem>) {
+fn read_workload(
+  lines: [Line],
+  job_ids: JobIds,
+  room_types: RoomTypes,
+) -> (Workload, List<Problem>) {
   claim every line in lines {
-    not is_effort(line)
+    not is_workload(line)
       or is_in_force(line, result.0, job_ids, room_types)
       or is_reported(line, result.1)
   }
 
-  claim every line in lines { is_effort(line) returns _ }
-  claim every problem in result.1 { lines.has(problem.line) and is_effort(problem.line) }
+  claim every line in lines { is_workload(line) returns _ }
+  claim every problem in result.1 { lines.has(problem.line) and is_workload(problem.line) }
 
-  var efforts = Efforts(), problems = List<Problem>()
+  var workload = Workload(), problems = List<Problem>()
   for done, line in lines {
     invariant every earlier in lines[..done] {
-      not is_effort(earlier)
-        or is_in_force(earlier, efforts, job_ids, room_types)
+      not is_workload(earlier)
+        or is_in_force(earlier, workload, job_ids, room_types)
         or is_reported(earlier, problems)
     }
 
-    if not is_effort(line) { continue }
-    add_effort(
-      edit efforts,
-      read_effort(line.text, job_ids, room_types),
+    if not is_workload(line) { continue }
+    add_statement(
+      edit workload,
+      read_statement(line.text, job_ids, room_types),
       line.number,
     ) catch mistake {
       problems.push(Problem { line, message: mistake.message })
     }
   }
 
-  (efforts, problems)
+  (workload, problems)
 }
 
-type Effort = takes(job: Size, Minutes, List<Rooms>) | includes(job: Size, part: Size)
+type Statement = takes(job: Size, Minutes, List<TimeScope>) | includes(job: Size, part: Size)
 
 // Reads a line such as "Full cleaning: takes 45 minutes in suites" or "Deep clean: includes Dust".
-fn read_effort(text: Str, job_ids: JobIds, room_types: RoomTypes) -> Effort {
-  (name, some(rest)) = text.cut(':') else panic("an effort has a colon")
+fn read_statement(text: Str, job_ids: JobIds, room_types: RoomTypes) -> Statement {
+  (name, some(rest)) = text.cut(':') else panic("a line about the workload has a colon")
   job = job_ids.get(source.name_key(name)) else fail unknown_job(name, "before the colon")
   var words = words_of(rest)
 
@@ -646,14 +657,14 @@ fn read_effort(text: Str, job_ids: JobIds, room_types: RoomTypes) -> Effort {
   minutes = words.read("a number of minutes, from 1 to 600", word => parse_minutes(word))
   if not (words.eat("minutes") or words.eat("minute")) { fail words.expected(`"minutes"`) }
 
-  places: List<Rooms> = if words.eat("in") {
-    read_room_types(edit words, room_types).map(room_type => Rooms.of_type(room_type))
+  scopes: List<TimeScope> = if words.eat("in") {
+    read_room_types(edit words, room_types).map(room_type => TimeScope.of_type(room_type))
   } else {
     [:all_others]
   }
 
   words.need_end()
-  :takes(job, minutes, places)
+  :takes(job, minutes, scopes)
 }
 
 // A full stop may be the end of the line, or of the job's name.
@@ -675,19 +686,19 @@ fn unknown_job(name: Str, place: Str) -> Mistake {
   Mistake { message: "no rule says when \"{shown}\" is due" }
 }
 
-fn add_effort(edit efforts: Efforts, effort: Effort, line: Int) {
-  claim if succeeds { effort.is_in(efforts, line) }
-  claim efforts.keeps(old efforts)
+fn add_statement(edit workload: Workload, statement: Statement, line: Int) {
+  claim if succeeds { statement.is_in(workload, line) }
+  claim workload.keeps(old workload)
 
-  match effort {
-    :takes(job, minutes, places) => {
-      efforts.add_time(job, places, Time { minutes, line }) catch earlier {
-        what = if places.has(:all_others) { "a time" } else { "a time for a type here" }
+  match statement {
+    :takes(job, minutes, scopes) => {
+      workload.add_time(job, scopes, Estimate { minutes, line }) catch earlier {
+        what = if scopes.has(:all_others) { "a time" } else { "a time for a type here" }
         fail Mistake { message: "this job already has {what}, on line {earlier.line}" }
       }
     }
     :includes(job, part) => {
-      efforts.add_part(job, part) catch _ {
+      workload.add_part(job, part) catch _ {
         fail Mistake { message: "this would make the job include itself" }
       }
     }

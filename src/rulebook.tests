@@ -289,8 +289,8 @@ const two_jobs = "{hotel}Dust: daily\nMop: at checkout\n"
 
 // Returns the time for dusting a standard room, and a suite.
 fn dusting_times(text: Str) -> (Minutes?, Minutes?) {
-  efforts = parse("{two_jobs}{text}").efforts
-  (efforts.minutes(0, standard), efforts.minutes(0, suite))
+  workload = parse("{two_jobs}{text}").workload
+  (workload.minutes(0, standard), workload.minutes(0, suite))
 }
 
 test dusting_times {
@@ -307,7 +307,7 @@ test dusting_times {
 
 test "a time can be above its job and its type, and changes no job's order or spelling" {
   book = parse("MOP: takes 5 minutes in suites\n{two_jobs}")
-  expect book.jobs == parse(two_jobs).jobs and book.efforts.minutes(1, suite) == 5
+  expect book.jobs == parse(two_jobs).jobs and book.workload.minutes(1, suite) == 5
 }
 
 test "a time that can't be understood is reported" {
@@ -351,7 +351,7 @@ test "the rest of the line names the job that's included, however it's punctuate
   name = each("Tea", "Tea, coffee and milk", "Restock misc.", "Bin #2", "Guest’s robe in suites")
   ending = each("", ".")
   book = parse("DUST: Includes  {name.upper_ascii()}{ending}\n{two_jobs}{name}: daily")
-  expect book.efforts.included_by([0]).keys() == [2]
+  expect book.workload.included_by([0]).keys() == [2]
   expect book.jobs.map(job => "{job.name}") == ["Dust", "Mop", "{name}"]
 }
 
@@ -395,10 +395,10 @@ test "jobs include others through any chain, and just the lines that close a cir
   }
 
   expect problems_in(all_lines + rules).map(problem => problem.0) == circular
-  efforts = parse(good_lines + rules).efforts
+  workload = parse(good_lines + rules).workload
   for job in 0..5 {
     for part in 0..5 {
-      expect efforts.included_by([job]).has(part) == includes.has((job, part))
+      expect workload.included_by([job]).has(part) == includes.has((job, part))
     }
   }
 }

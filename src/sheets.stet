@@ -2,14 +2,14 @@
 import printf
 import unicode
 import ./day_list { ByDay, Item }
-import ./effort { Efforts, Minutes }
 import ./rooms { RoomKey }
 import ./rush { Rushes }
 import ./sharing
 import ./stays { Day }
+import ./workload { Workload, Minutes }
 
 // All that the sheets need, apart from the lists.
-pub data Plan { names: List<Text>, efforts: read Efforts, rushes: Rushes } where names.size > 0
+pub data Plan { names: List<Text>, workload: read Workload, rushes: Rushes } where names.size > 0
 
 // What a line of the list counts for.
 type Cost = declined | included | takes(Minutes)
@@ -118,22 +118,22 @@ fn visit(day: Day, lines: [[Item]], plan: Plan) -> Visit {
   claim identical(result.lines, lines)
 
   is_rush = plan.rushes.has((day, lines[0][0].room().key))
-  costs = costs_of(lines, plan.efforts)
+  costs = costs_of(lines, plan.workload)
   Visit { lines, costs, minutes: costs.sum(cost => cost.minutes()), is_rush }
 }
 
 // Returns the cost of each of one room's lines. A job that was declined includes nothing.
-fn costs_of(lines: [[Item]], efforts: Efforts) -> List<Cost> {
+fn costs_of(lines: [[Item]], workload: Workload) -> List<Cost> {
   to_do = lines.filter(line => not day_list.is_declined(line)).map(line => line[0].job.id)
-  included = efforts.included_by(to_do)
-  lines.map(line => cost_of(line, included, efforts))
+  included = workload.included_by(to_do)
+  lines.map(line => cost_of(line, included, workload))
 }
 
-fn cost_of(line: [Item], included: Set<Size>, efforts: Efforts) -> Cost {
+fn cost_of(line: [Item], included: Set<Size>, workload: Workload) -> Cost {
   if day_list.is_declined(line) { return :declined }
   job = line[0].job.id
   if included.has(job) { return :included }
-  minutes = efforts.minutes(job, line[0].room().room_type)
+  minutes = workload.minutes(job, line[0].room().room_type)
   :takes(minutes else panic("a job has a time wherever its rules hold"))
 }
 

@@ -26,7 +26,7 @@ pub fn about_stays(file: StayFile, book: Rulebook, period: Period) -> List<Warni
 // A type that no rule or time names may be a mistyped name, or a rule that was read as a rooms
 // line.
 fn unnamed_types(book: Rulebook) -> List<Warning> {
-  var named = Set.of(book.efforts.named_types())
+  var named = Set.of(book.workload.named_types())
   for job in book.jobs {
     for rule in job.rules {
       if rule.scope is :only(types) | :except(types) { named.extend(types) }

@@ -1,0 +1,79 @@
+// How long the jobs take, and which jobs include others. It's kept apart from their rules, since it
+// has no say in when they're due. A job is given by its id.
+import graph
+import ./jobs { RoomType }
+
+pub type Minutes = Int where 1 <= it <= 600
+
+// How long a job takes, and the line that says so.
+pub data Estimate { minutes: Minutes, line: Int }
+
+// Where a time holds: in one type of room, or in all the types that have no time of their own.
+pub type TimeScope = of_type(RoomType) | all_others
+
+pub type Workload {
+  times: Map<(Size, TimeScope), Estimate> = Map(),
+  parts: Map<Size, List<Size>> = Map(),  // the jobs that each is said to include
+}
+
+pub fn Workload.new() -> Workload { Workload {} }
+
+pub spec fn Workload.has_time(self, job: Size, scope: TimeScope, estimate: Estimate) -> Bool {
+  @times.get((job, scope)) == estimate
+}
+
+pub spec fn Workload.has_part(self, job: Size, part: Size) -> Bool {
+  @parts.get(job) is some(parts) and parts.has(part)
+}
+
+// Whether it still has all that it had before.
+pub spec fn Workload.keeps(self, before: Workload) -> Bool {
+  (every key, estimate in before.times { @times.get(key) == estimate })
+    and every job, parts in before.parts {
+      every part in parts { @has_part(job, part) }
+    }
+}
+
+pub data AlreadyTimed { line: Int }
+
+// If any of these scopes has a time for the job, none of them gets this one.
+pub fn Workload.add_time(edit self, job: Size, scopes: [TimeScope], estimate: Estimate) {
+  claim if succeeds {
+    every scope in scopes { @has_time(job, scope, estimate) }
+  }
+
+  claim @keeps(old self)
+
+  for scope in scopes {
+    if @times.get((job, scope)) is some(earlier) { fail AlreadyTimed { line: earlier.line } }
+  }
+
+  prove every scope in scopes { not @times.has((job, scope)) }
+  for scope in scopes { @times[(job, scope)] = estimate }
+}
+
+pub fn Workload.minutes(self, job: Size, room_type: RoomType) -> Minutes? {
+  (@times.get((job, :of_type(room_type))) else @times.get((job, :all_others)))?.minutes
+}
+
+// Returns the types that some job has a time of its own for.
+pub fn Workload.named_types(self) -> List<RoomType> {
+  @times.keys().filter_map(((_, scope)) => if scope is :of_type(named) { named } else { none })
+}
+
+pub data IncludesItself {}
+
+pub fn Workload.add_part(edit self, job: Size, part: Size) {
+  claim if succeeds { @has_part(job, part) }
+  claim @keeps(old self)
+
+  if part == job or @included_by([part]).has(job) { fail IncludesItself {} }
+  @parts.get_or_insert(job, []).push(part)
+}
+
+fn Workload.parts_of(self, job: Size) -> List<Size> { @parts.get(job) else [] }
+
+// Returns all that these jobs include, directly or through other jobs.
+pub fn Workload.included_by(self, jobs: [Size]) -> Set<Size> {
+  graph.reachable(jobs.flat_map(job => @parts_of(job)), job => @parts_of(job))
+}
