@@ -3,7 +3,7 @@ import time
 import unicode
 import zone
 import ./days_off { DaysOff }
-import ./jobs { Job }
+import ./jobs { Job, JobId }
 import ./period { Period }
 import ./rooms { Room, RoomKey }
 import ./stays { Day, Stay }
@@ -15,7 +15,7 @@ pub type Item { stay: read Stay, pub readonly job: read Job, task: Task }
 pub fn Item.room(self) -> read Room { @stay.legs[@task.leg].room }
 
 // Where the item goes in its day's list.
-fn Item.place(self) -> (read RoomKey, Size) { (@room().key, @job.id) }
+fn Item.place(self) -> (read RoomKey, JobId) { (@room().key, @job.id) }
 
 pub type ByDay = Map<Day, List<Item>>
 

@@ -14,7 +14,7 @@ pub fn room(number: Int) -> Room {
 }
 
 pub fn stay_in(number: Int, arrival: Day, departure: Day) -> Stay {
-  Stay("Ada", Leg { room: room(number), first_day: arrival, last_day: departure, line: 1 })
+  Stay("Ada", Leg { room: room(number), first_day: arrival, last_day: departure, line_number: 1 })
 }
 
 pub table Unseen   | text: Str {

@@ -3,6 +3,9 @@
 // A room type's position among those that the rules file declares.
 pub type RoomType = Size
 
+// A job's position in the list of jobs.
+pub type JobId = Size
+
 // The number of nights between two repeats of a job.
 pub type Interval = Int where it >= 1
 
@@ -11,8 +14,8 @@ pub data Repeat { nights: Interval, skips_checkout: Bool = false }
 pub type Timing = repeating(Repeat) | at_checkout
 pub data Rule { timing: Timing, scope: Scope = :everywhere }
 
-// A job, with every rule that calls for it. `id` is its position in the list of jobs.
-pub data Job { id: Size, name: Text, rules: List<Rule> }
+// A job, with every rule that calls for it.
+pub data Job { id: JobId, name: Text, rules: List<Rule> }
 
 // These say what a rule asks for. They're for claims, so they share nothing with the code below.
 spec fn Rule.holds_in(self, room_type: RoomType) -> Bool {

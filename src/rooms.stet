@@ -36,7 +36,7 @@ fn Range.has(self, key: RoomKey) -> Bool {
 
 fn Range.overlaps(self, other: Range) -> Bool { @has(other.first) or other.has(@first) }
 
-pub data Declaration { rooms: Range, room_type: RoomType, line: Int }
+pub data Declaration { rooms: Range, room_type: RoomType, line_number: Int }
 
 // Ranges are kept as they're written, so a huge one costs no more than a small one. They're in the
 // order of `series_order`, for a binary search.
@@ -44,7 +44,7 @@ pub type Directory { declarations: List<Declaration> = [] }
 
 pub fn Directory.new() -> Directory { Directory {} }
 
-pub data AlreadyDeclared { line: Int }
+pub data AlreadyDeclared { line_number: Int }
 
 pub spec fn Directory.has(self, declaration: Declaration) -> Bool { @declarations.has(declaration) }
 
@@ -54,7 +54,7 @@ pub fn Directory.add(edit self, take declaration: Declaration) {
   }
 
   if @declarations.first_where(known => known.rooms.overlaps(declaration.rooms)) is some(earlier) {
-    fail AlreadyDeclared { line: earlier.line }
+    fail AlreadyDeclared { line_number: earlier.line_number }
   }
 
   at = @count_starting_by(declaration.rooms.first)

@@ -1,6 +1,12 @@
-fn declare(edit directory: Directory, first: Str, last: Str, room_type: RoomType, line: Int = 1) {
+fn declare(
+  edit directory: Directory,
+  first: Str,
+  last: Str,
+  room_type: RoomType,
+  line_number: Int = 1,
+) {
   rooms = Range.between(first, last) else panic("the test gives a range")
-  directory.add(Declaration { rooms, room_type, line })
+  directory.add(Declaration { rooms, room_type, line_number })
 }
 
 test "rooms are ordered by their numbers, and not by their digits" {
@@ -33,9 +39,9 @@ test "a room is found in the range that holds it" {
 
 test "a room can't be declared twice" {
   var directory = Directory()
-  declare(edit directory, "101", "110", 0, line: 7)
+  declare(edit directory, "101", "110", 0, line_number: 7)
   (first, last) = each(("90", "101"), ("110", "120"), ("105", "105"), ("1", "999"))
-  expect declare(edit directory, first, last, 1) fails AlreadyDeclared { line: 7 }
+  expect declare(edit directory, first, last, 1) fails AlreadyDeclared { line_number: 7 }
 }
 
 table Series | prefix: Str | suffix: Str {

@@ -1,16 +1,16 @@
 // Reads the rules file. README.md has its grammar.
 import time
 import ./days_off { DayOff, DaysOff, NoWeekdayLeft, Weekday }
-import ./jobs { Interval, Job, Repeat, RoomType, Rule, Scope }
+import ./jobs { Interval, Job, JobId, Repeat, RoomType, Rule, Scope }
 import ./rooms { Declaration, Directory, Range, Room }
 import ./source { Line, Mistake, Problem, Problems, Words, is_reported }
 import ./workload { Estimate, Minutes, TimeScope, Workload }
 
 type RoomTypes = Map<Text, RoomType>  // by name key
-type JobIds = Map<Text, Size>         // by name key
+type JobIds = Map<Text, JobId>        // by name key
 
 // What the file's "types are" line allows, by name key.
-data TypeList { names: Set<Text>, line: Int }
+data TypeList { names: Set<Text>, line_number: Int }
 
 // A type that has rooms, with the first line that gives it any.
 pub data DeclaredType { id: RoomType, name: Text, line: Line }
@@ -32,7 +32,7 @@ type Hotel {
   }
 
 // Where a rule holds, and the line that says so.
-data RuleLine { job: Size, scope: Scope, line: Line }
+data RuleLine { job: JobId, scope: Scope, line: Line }
 
 pub type Rulebook {
   pub readonly jobs: List<Job> = [],  // in the order of their first rules
@@ -59,12 +59,14 @@ spec fn Hotel.follows(self, line: Line) -> Bool {
 }
 
 spec fn TypeList.comes_from(self, line: Line) -> Bool {
-  @line == line.number and read_type_list(line.text) returns names and identical(@names, names)
+  @line_number == line.number
+    and read_type_list(line.text) returns names
+    and identical(@names, names)
 }
 
-spec fn Hotel.has_rooms(self, rooms: RoomsLine, line: Int) -> Bool {
+spec fn Hotel.has_rooms(self, rooms: RoomsLine, line_number: Int) -> Bool {
   @room_types.get(rooms.type_name) is some(room_type) and every range in rooms.ranges {
-    @directory.has(Declaration { rooms: range, room_type, line })
+    @directory.has(Declaration { rooms: range, room_type, line_number })
   }
 }
 
@@ -90,10 +92,10 @@ spec fn is_in_force(
     and statement.is_in(workload, line.number)
 }
 
-spec fn Statement.is_in(self, workload: Workload, line: Int) -> Bool {
+spec fn Statement.is_in(self, workload: Workload, line_number: Int) -> Bool {
   match self {
     :takes(job, minutes, scopes) => every scope in scopes {
-      workload.has_time(job, scope, Estimate { minutes, line })
+      workload.has_time(job, scope, Estimate { minutes, line_number })
     }
     :includes(job, part) => workload.has_part(job, part)
   }
@@ -280,7 +282,7 @@ fn find_type_list(lines: [Line]) -> (TypeList?, List<Problem>) {
     return (none, problems + [Problem { line: first, message: mistake.message }])
   }
 
-  (TypeList { names, line: first.number }, problems)
+  (TypeList { names, line_number: first.number }, problems)
 }
 
 fn Rulebook.add_rules(edit self, lines: [Line]) -> List<Problem> {
@@ -433,7 +435,7 @@ fn Hotel.add_rooms(edit self, rooms: RoomsLine, line: Line) {
 
   name = rooms.type_name
   if @type_list is some(list) and not list.names.has(name) {
-    fail Mistake { message: "\"{name}\" isn't among the types on line {list.line}" }
+    fail Mistake { message: "\"{name}\" isn't among the types on line {list.line_number}" }
   }
 
   next_type = @room_types.size
@@ -443,8 +445,12 @@ fn Hotel.add_rooms(edit self, rooms: RoomsLine, line: Line) {
   }
 
   for range in rooms.ranges {
-    @directory.add(Declaration { rooms: range, room_type, line: line.number }) catch earlier {
-      fail Mistake { message: "a room here is already declared on line {earlier.line}" }
+    @directory.add(Declaration {
+      rooms: range,
+      room_type,
+      line_number: line.number,
+    }) catch earlier {
+      fail Mistake { message: "a room here is already declared on line {earlier.line_number}" }
     }
   }
 }
@@ -640,7 +646,7 @@ fn read_workload(
   (workload, problems)
 }
 
-type Statement = takes(job: Size, Minutes, List<TimeScope>) | includes(job: Size, part: Size)
+type Statement = takes(job: JobId, Minutes, List<TimeScope>) | includes(job: JobId, part: JobId)
 
 // Reads a line such as "Full cleaning: takes 45 minutes in suites" or "Deep clean: includes Dust".
 fn read_statement(text: Str, job_ids: JobIds, room_types: RoomTypes) -> Statement {
@@ -668,7 +674,7 @@ fn read_statement(text: Str, job_ids: JobIds, room_types: RoomTypes) -> Statemen
 }
 
 // A full stop may be the end of the line, or of the job's name.
-fn find_part(name: Str, job_ids: JobIds) -> Size {
+fn find_part(name: Str, job_ids: JobIds) -> JobId {
   if job_ids.get(source.name_key(name)) is some(id) { return id }
   bare = name.trim_suffix(".")
   job_ids.get(source.name_key(bare)) else fail unknown_job(bare, `after "includes"`)
@@ -686,15 +692,15 @@ fn unknown_job(name: Str, place: Str) -> Mistake {
   Mistake { message: "no rule says when \"{shown}\" is due" }
 }
 
-fn add_statement(edit workload: Workload, statement: Statement, line: Int) {
-  claim if succeeds { statement.is_in(workload, line) }
+fn add_statement(edit workload: Workload, statement: Statement, line_number: Int) {
+  claim if succeeds { statement.is_in(workload, line_number) }
   claim workload.keeps(old workload)
 
   match statement {
     :takes(job, minutes, scopes) => {
-      workload.add_time(job, scopes, Estimate { minutes, line }) catch earlier {
+      workload.add_time(job, scopes, Estimate { minutes, line_number }) catch earlier {
         what = if scopes.has(:all_others) { "a time" } else { "a time for a type here" }
-        fail Mistake { message: "this job already has {what}, on line {earlier.line}" }
+        fail Mistake { message: "this job already has {what}, on line {earlier.line_number}" }
       }
     }
     :includes(job, part) => {

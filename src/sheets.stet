@@ -2,6 +2,7 @@
 import printf
 import unicode
 import ./day_list { ByDay, Item }
+import ./jobs { JobId }
 import ./rooms { RoomKey }
 import ./rush { Rushes }
 import ./sharing
@@ -129,7 +130,7 @@ fn costs_of(lines: [[Item]], workload: Workload) -> List<Cost> {
   lines.map(line => cost_of(line, included, workload))
 }
 
-fn cost_of(line: [Item], included: Set<Size>, workload: Workload) -> Cost {
+fn cost_of(line: [Item], included: Set<JobId>, workload: Workload) -> Cost {
   if day_list.is_declined(line) { return :declined }
   job = line[0].job.id
   if included.has(job) { return :included }

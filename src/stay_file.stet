@@ -1,26 +1,27 @@
 // Reads the stay file. README.md has its grammar.
 import time
+import ./jobs { JobId }
 import ./rooms { Room }
 import ./rulebook { Rulebook }
 import ./source { Line, Mistake, Problem, Problems, Words, is_reported }
 import ./stays { Day, Leg, Refusal, Stay }
 
 // A line that declines one job by its name. `stay` is a position in the list of stays.
-pub data NamedDecline { stay: Size, job: Size, day: Day, line: Line }
+pub data NamedDecline { stay: Size, job: JobId, day: Day, line: Line }
 
 pub data StayFile { stays: List<Stay>, named_declines: List<NamedDecline> }
 
 // Whether the line with this number has been read as a stay, a move or a decline.
 spec fn was_read(number: Int) -> Bool {
-  (any read_stay(line: at) returned _ { at == number })
-    or (any read_move(line: at) returned _ { at == number })
+  (any read_stay(line_number: at) returned _ { at == number })
+    or (any read_move(line_number: at) returned _ { at == number })
     or (any Reader.read_decline(line: line) returned _ { line.number == number })
 }
 
 // Whether the line with this number is below the stay's own, with no commented-out stay between.
 spec fn is_directly_below(number: Int, stay: Stay, lines: [Line]) -> Bool {
-  stay.legs[0].line < number and every line in lines {
-    not (stay.legs[0].line < line.number < number and is_commented_out_stay(line))
+  stay.legs[0].line_number < number and every line in lines {
+    not (stay.legs[0].line_number < line.number < number and is_commented_out_stay(line))
   }
 }
 
@@ -99,9 +100,10 @@ fn double_bookings(stays: [Stay], lines: [Line]) -> List<Problem> {
       leg = in_room[at]
       if leg.first_day < in_room[holder].last_day {
         date = time.Date.from_day_number(leg.first_day)
+        taken_by = in_room[holder].line_number
         problems.push(Problem {
-          line: lines[lines.partition_point(line => line.number < leg.line)],
-          message: "room {leg.room.name} is taken on {date}, by line {in_room[holder].line}",
+          line: lines[lines.partition_point(line => line.number < leg.line_number)],
+          message: "room {leg.room.name} is taken on {date}, by line {taken_by}",
         })
       }
 
@@ -164,7 +166,7 @@ fn is_commented_out_stay(line: Line) -> Bool {
 }
 
 // Reads "stay 2027-01-04 to 2027-01-11 in 101: Ada Lovelace", after its first word.
-fn read_stay(edit words: Words, after_colon: Str?, line: Int, book: Rulebook) -> Stay {
+fn read_stay(edit words: Words, after_colon: Str?, line_number: Int, book: Rulebook) -> Stay {
   first_day = read_day(edit words)
   words.need("to")
   last_day = read_day(edit words)
@@ -176,7 +178,7 @@ fn read_stay(edit words: Words, after_colon: Str?, line: Int, book: Rulebook) ->
     fail Mistake { message: "a guest's name can't contain a date; is a line break missing?" }
   }
 
-  Stay(guest, Leg { room, first_day, last_day, line })
+  Stay(guest, Leg { room, first_day, last_day, line_number })
 }
 
 // Whether any part of the text looks like 2027-01-31, even if there's no such day.
@@ -194,13 +196,13 @@ fn has_date_shape(text: [u8]) -> Bool {
 }
 
 // Reads "moved 2027-01-08 to 301".
-fn read_move(edit stay: Stay, take words: Words, line: Int, book: Rulebook) {
+fn read_move(edit stay: Stay, take words: Words, line_number: Int, book: Rulebook) {
   words.need("moved")
   day = read_day(edit words)
   words.need("to")
   room = read_room(edit words, book)
   words.need_end()
-  stay.move(day, room, line) catch refusal { fail explain(refusal, stay) }
+  stay.move(day, room, line_number) catch refusal { fail explain(refusal, stay) }
 }
 
 // Reads "declined 2027-01-07: Change sheets".
@@ -230,11 +232,11 @@ fn Reader.read_decline(
   }
 }
 
-fn decline(edit stay: Stay, job: Size, day: Day) {
+fn decline(edit stay: Stay, job: JobId, day: Day) {
   stay.decline(job, day) catch refusal { fail explain(refusal, stay) }
 }
 
-fn find_repeating_job(name: Str, book: Rulebook) -> Size {
+fn find_repeating_job(name: Str, book: Rulebook) -> JobId {
   job = book.find_job(name) else fail Mistake { message: "no rule has a job called \"{name}\"" }
   if not job.repeats() {
     fail Mistake { message: "\"{job.name}\" is only done at checkout, so it can't be declined" }

@@ -1,15 +1,16 @@
 // A guest's stay: its dates, the rooms that it moves through and the jobs that the guest declined.
 import time
+import ./jobs { JobId }
 import ./rooms { Room }
 
 pub type Day = time.DayNumber
 
 // The part of a stay that's spent in one room. It may have no nights, if the guest leaves the room
-// on the day that they got it. `line` is where the stay file puts the guest there.
-pub data Leg { room: Room, first_day: Day, last_day: Day, line: Int } where first_day <= last_day
+// on the day that they got it. `line_number` is where the stay file puts the guest there.
+pub data Leg { room: Room, first_day: Day, last_day: Day, line_number: Int }
+  where first_day <= last_day
 
-// `job` is a Job's id.
-pub data Decline { job: Size, day: Day }
+pub data Decline { job: JobId, day: Day }
 
 pub type Stay {
   pub readonly guest: Text,
@@ -45,7 +46,7 @@ pub fn Stay.leg_on(self, day: Day) -> Size {
 
 pub type Refusal = outside_stay | before_last_move | same_room
 
-pub fn Stay.move(edit self, day: Day, take room: Room, line: Int) {
+pub fn Stay.move(edit self, day: Day, take room: Room, line_number: Int) {
   // A move changes neither the stay's night count nor what was declined.
   claim @arrival() == old @arrival() and @departure() == old @departure()
   claim identical(@declines, old @declines)
@@ -71,10 +72,10 @@ pub fn Stay.move(edit self, day: Day, take room: Room, line: Int) {
   if room.key == @legs[last].room.key { fail Refusal.same_room }
 
   @legs[last].last_day = day
-  @legs.push(Leg { room, first_day: day, last_day: departure, line })
+  @legs.push(Leg { room, first_day: day, last_day: departure, line_number })
 }
 
-pub fn Stay.decline(edit self, job: Size, day: Day) {
+pub fn Stay.decline(edit self, job: JobId, day: Day) {
   // Any day of the stay can be declined, and that records this job on this day and nothing else.
   claim succeeds == (@arrival() <= day <= @departure()) and @legs == old @legs
   claim every other: Decline {
