@@ -17,6 +17,9 @@ pub fn Item.room(self) -> read Room { @stay.legs[@task.leg].room }
 // Where the item goes in its day's list.
 fn Item.place(self) -> (read RoomKey, JobId) { (@room().key, @job.id) }
 
+// The items that are printed together, since they're for one job in one room on one day.
+pub type Row = [Item]
+
 pub type ByDay = Map<Day, List<Item>>
 
 spec fn has_task(by_day: ByDay, stay: Stay, job: Job, task: Task) -> Bool {
@@ -124,7 +127,7 @@ pub fn listed_days(by_day: ByDay) -> List<Day> {
 
 pub const no_work = "No work is due.\n"
 
-// All that's printed: the list of each of these days, with a blank line between them.
+// All that's printed: the list of each of these days, with a blank row between them.
 pub spec fn printout(days: [Day], by_day: ByDay) -> [u8] {
   if days.is_empty() { return no_work.bytes }
   days.flat_map(day => section(day, day == days[0], by_day).bytes)
@@ -143,14 +146,14 @@ fn section(day: Day, is_first: Bool, by_day: ByDay) -> Text {
 }
 
 fn list_for(day: Day, items: [Item]) -> Text {
-  // The lines are made from all of the day's items, and from no others.
-  claim before lines(listed) { is_permutation(listed, items) }
+  // The rows are made from all of the day's items, and from no others.
+  claim before rows_of(listed) { is_permutation(listed, items) }
 
   // Each of them is a row of the table under the day's heading.
-  claim any lines(_) returned found { result == "{heading(day)}\n{table_of(found)}" }
+  claim any rows_of(_) returned found { result == "{heading(day)}\n{table_of(found)}" }
 
   ordered = in_order(items)
-  "{heading(day)}\n{table_of(lines(ordered))}"
+  "{heading(day)}\n{table_of(rows_of(ordered))}"
 }
 
 pub fn in_order(items: [Item]) -> List<Item> {
@@ -164,12 +167,22 @@ pub fn heading(day: Day) -> Text {
   zone.format("%A %F", time.Date.from_day_number(day).start_of_day())
 }
 
-fn table_of(found: [[Item]]) -> Text {
-  claim any unicode.format_table(rows, _) returned text {
-    result == text and rows.size == found.size and every at, line in found { rows[at] == row(line) }
+fn table_of(listed: [Row]) -> Text {
+  claim any unicode.format_table(table, _) returned text {
+    result == text
+      and table.size == listed.size
+      and every at, row in listed { table[at] == columns(row) }
   }
 
-  unicode.format_table(found.map(line => row(line)), [])
+  unicode.format_table(listed.map(row => columns(row)), [])
+}
+
+fn columns(row: Row) -> List<Text> {
+  spec shown = cells(row)
+  claim result == [shown.room, shown.job, shown.reasons]
+
+  Cells { room, job, reasons } = cells(row)
+  [room, job, reasons]
 }
 
 spec fn is_same_job_and_room(a: Item, b: Item) -> Bool {
@@ -182,25 +195,23 @@ spec fn is_in_order(items: [Item]) -> Bool {
   }
 }
 
-pub spec fn are_in_room_order(lines: [[Item]]) -> Bool {
-  (every line in lines { line.size > 0 }) and every later in 0..lines.size {
-    every earlier in 0..later {
-      not lines[later][0].room().key < lines[earlier][0].room().key
-    }
+pub spec fn are_in_room_order(rows: [Row]) -> Bool {
+  (every row in rows { row.size > 0 }) and every later in 0..rows.size {
+    every earlier in 0..later { not rows[later][0].room().key < rows[earlier][0].room().key }
   }
 }
 
-// Returns the items of each line of a day's list.
-pub fn lines(items: [Item]) -> List<[Item]> {
+// Groups a day's items into the rows of its list.
+pub fn rows_of(items: [Item]) -> List<Row> {
   proved require is_in_order(items)
 
-  // The lines have the day's items between them, and no others.
-  claim identical(result.flat_map(line => line), items)
-  claim every line in result {
-    line.size > 0 and every item in line { is_same_job_and_room(item, line[0]) }
+  // The rows have the day's items between them, and no others.
+  claim identical(result.flat_map(row => row), items)
+  claim every row in result {
+    row.size > 0 and every item in row { is_same_job_and_room(item, row[0]) }
   }
 
-  // A job has one line for a room, even if it's due for two reasons or two guests.
+  // A job has one row for a room, even if it's due for two reasons or two guests.
   claim every later in 0..result.size {
     every earlier in 0..later {
       not is_same_job_and_room(result[earlier][0], result[later][0])
@@ -233,24 +244,27 @@ proof fn runs_are_in_order(items: [Item]) {
 }
 
 // One guest's declining doesn't excuse a job that's also due for another reason.
-pub fn is_declined(line: [Item]) -> Bool { line.all(item => item.task.reason is :declined) }
+pub fn is_declined(row: Row) -> Bool { row.all(item => item.task.reason is :declined) }
 
-pub fn row(items: [Item]) -> List<Text> {
-  require items.size > 0
-  spec first = items[0]
-  claim result.size == 3 and result[0] == "  {first.stay.legs[first.task.leg].room.name}"
-  claim if any item in items { item.task.reason is not :declined } {
-    result[1] == "[ ] {first.job.name}"
+// What's printed for a row, on a list or a sheet.
+pub data Cells { room: Text, job: Text, reasons: Text }
+
+pub fn cells(row: Row) -> Cells {
+  require row.size > 0
+  spec first = row[0]
+  claim result.room == "  {first.stay.legs[first.task.leg].room.name}"
+  claim if any item in row { item.task.reason is not :declined } {
+    result.job == "[ ] {first.job.name}"
   } else {
-    result[1] == "[-] {first.job.name}"
+    result.job == "[-] {first.job.name}"
   }
 
-  box = if is_declined(items) { "[-]" } else { "[ ]" }
-  [
-    "  {items[0].room().name}",
-    "{box} {items[0].job.name}",
-    items.map(item => item.note()).join("; "),
-  ]
+  box = if is_declined(row) { "[-]" } else { "[ ]" }
+  Cells {
+    room: "  {row[0].room().name}",
+    job: "{box} {row[0].job.name}",
+    reasons: row.map(item => item.note()).join("; "),
+  }
 }
 
 fn Item.note(self) -> Text {

@@ -1,7 +1,7 @@
 // Shares each day's list among the attendants, with a sheet for each.
 import printf
 import unicode
-import ./day_list { ByDay, Item }
+import ./day_list { ByDay, Cells, Item, Row }
 import ./jobs { JobId }
 import ./rooms { RoomKey }
 import ./rush { Rushes }
@@ -12,7 +12,7 @@ import ./workload { Workload, Minutes }
 // All that the sheets need, apart from the lists.
 pub data Plan { names: List<Text>, workload: read Workload, rushes: Rushes } where names.size > 0
 
-// What a line of the list counts for.
+// What a row of the list counts for.
 type Cost = declined | included | takes(Minutes)
 
 fn Cost.minutes(self) -> Size {
@@ -23,12 +23,15 @@ fn Cost.label(self) -> Text {
   if self is :included { "included" } else { "{@minutes()} min" }
 }
 
-// One room's lines on one day, with the cost of each.
-type Visit { lines: [[Item]], costs: List<Cost>, minutes: Size, is_rush: Bool }
-  where costs.size == lines.size
+// One room's rows on one day.
+type RoomRows = [Row]
+
+// A room's rows, with the cost of each.
+type Visit { rows: RoomRows, costs: List<Cost>, minutes: Size, is_rush: Bool }
+  where costs.size == rows.size
   claim @minutes == @costs.sum(cost => cost.minutes())
 
-// All that's printed: the sheets of each of these days, with a blank line between them.
+// All that's printed: the sheets of each of these days, with a blank row between them.
 pub spec fn printout(days: [Day], by_day: ByDay, plan: Plan) -> [u8] {
   if days.is_empty() { return day_list.no_work.bytes }
   days.flat_map(day => section(day, day == days[0], by_day, plan).bytes)
@@ -48,14 +51,14 @@ fn section(day: Day, is_first: Bool, by_day: ByDay, plan: Plan) -> Text {
 }
 
 fn sheets_for(day: Day, items: [Item], plan: Plan) -> Text {
-  // The lines are made from all of the day's items, as they are for its list.
-  claim before day_list.lines(listed) { identical(listed, day_list.in_order(items)) }
+  // The rows are made from all of the day's items, as they are for its list.
+  claim before day_list.rows_of(listed) { identical(listed, day_list.in_order(items)) }
 
-  // What's dealt is those lines and no others, with each room's in one piece.
+  // What's dealt is those rows and no others, with each room's in one piece.
   claim before deal(dealt, attendants) {
-    attendants == plan.names.size and any day_list.lines(_) returned listed {
-      identical(dealt.flat_map(room => room.lines), listed)
-        and are_whole_rooms(dealt.map(room => room.lines))
+    attendants == plan.names.size and any day_list.rows_of(_) returned listed {
+      identical(dealt.flat_map(room => room.rows), listed)
+        and are_whole_rooms(dealt.map(room => room.rows))
     }
   }
 
@@ -63,10 +66,10 @@ fn sheets_for(day: Day, items: [Item], plan: Plan) -> Text {
   claim any deal(_, _) returned shares { result == sheets_of(day, plan.names, shares) }
 
   ordered = day_list.in_order(items)
-  lines = day_list.lines(ordered)
-  rooms = by_room(lines)
+  rows = day_list.rows_of(ordered)
+  rooms = by_room(rows)
   visits = rooms.map(room => visit(day, room, plan))
-  proof flat_map_same(visits, room => room.lines, rooms, room => room)
+  proof flat_map_same(visits, room => room.rows, rooms, room => room)
   sheets_of(day, plan.names, deal(visits, plan.names.size))
 }
 
@@ -75,66 +78,66 @@ fn sheets_of(day: Day, names: [Text], shares: [List<Visit>]) -> Text {
   List.filled_by(shares.size, at => sheet(date, names[at], shares[at])).join("\n")
 }
 
-spec fn room_of(line: [Item]) -> RoomKey { line[0].room().key }
+spec fn room_of(row: Row) -> RoomKey { row[0].room().key }
 
-// Whether each of these has lines for just one room, and no other has any for that room.
-spec fn are_whole_rooms(rooms: [[[Item]]]) -> Bool {
+// Whether each of these has rows for just one room, and no other has any for that room.
+spec fn are_whole_rooms(rooms: [RoomRows]) -> Bool {
   (every room in rooms {
-    room.size > 0 and every line in room { line.size > 0 and room_of(line) == room_of(room[0]) }
+    room.size > 0 and every row in room { row.size > 0 and room_of(row) == room_of(room[0]) }
   })
     and every later in 0..rooms.size {
       every earlier in 0..later { room_of(rooms[earlier][0]) < room_of(rooms[later][0]) }
     }
 }
 
-fn by_room(lines: [[Item]]) -> List<[[Item]]> {
-  proved require day_list.are_in_room_order(lines)
-  claim identical(result.flat_map(room => room), lines) and are_whole_rooms(result)
+fn by_room(rows: [Row]) -> List<RoomRows> {
+  proved require day_list.are_in_room_order(rows)
+  claim identical(result.flat_map(room => room), rows) and are_whole_rooms(result)
 
-  proof rooms_are_in_order(lines)
-  lines.chunks_by(line => line[0].room().key)
+  proof rooms_are_in_order(rows)
+  rows.chunks_by(row => row[0].room().key)
 }
 
-proof fn rooms_are_in_order(lines: [[Item]]) {
-  require day_list.are_in_room_order(lines)
+proof fn rooms_are_in_order(rows: [Row]) {
+  require day_list.are_in_room_order(rows)
 
-  spec runs = lines.chunks_by(line => line[0].room().key)
-  claim every run in runs { not room_of(run[0]) < room_of(lines[0]) }
+  spec runs = rows.chunks_by(row => row[0].room().key)
+  claim every run in runs { not room_of(run[0]) < room_of(rows[0]) }
   claim every later in 0..runs.size {
     every earlier in 0..later { room_of(runs[earlier][0]) < room_of(runs[later][0]) }
   }
 
-  decreases lines.size
+  decreases rows.size
 
-  if lines.size > 0 {
-    rest = lines[runs[0].size..]
-    prove identical(runs, [lines[..runs[0].size]] + rest.chunks_by(line => line[0].room().key))
-    prove if rest.size > 0 { room_of(lines[0]) < room_of(rest[0]) }
+  if rows.size > 0 {
+    rest = rows[runs[0].size..]
+    prove identical(runs, [rows[..runs[0].size]] + rest.chunks_by(row => row[0].room().key))
+    prove if rest.size > 0 { room_of(rows[0]) < room_of(rest[0]) }
     rooms_are_in_order(rest)
   }
 }
 
-fn visit(day: Day, lines: [[Item]], plan: Plan) -> Visit {
-  from lines
-  claim identical(result.lines, lines)
+fn visit(day: Day, rows: RoomRows, plan: Plan) -> Visit {
+  from rows
+  claim identical(result.rows, rows)
 
-  is_rush = plan.rushes.has((day, lines[0][0].room().key))
-  costs = costs_of(lines, plan.workload)
-  Visit { lines, costs, minutes: costs.sum(cost => cost.minutes()), is_rush }
+  is_rush = plan.rushes.has((day, rows[0][0].room().key))
+  costs = costs_of(rows, plan.workload)
+  Visit { rows, costs, minutes: costs.sum(cost => cost.minutes()), is_rush }
 }
 
-// Returns the cost of each of one room's lines. A job that was declined includes nothing.
-fn costs_of(lines: [[Item]], workload: Workload) -> List<Cost> {
-  to_do = lines.filter(line => not day_list.is_declined(line)).map(line => line[0].job.id)
+// Returns the cost of each of one room's rows. A job that was declined includes nothing.
+fn costs_of(rows: RoomRows, workload: Workload) -> List<Cost> {
+  to_do = rows.filter(row => not day_list.is_declined(row)).map(row => row[0].job.id)
   included = workload.included_by(to_do)
-  lines.map(line => cost_of(line, included, workload))
+  rows.map(row => cost_of(row, included, workload))
 }
 
-fn cost_of(line: [Item], included: Set<JobId>, workload: Workload) -> Cost {
-  if day_list.is_declined(line) { return :declined }
-  job = line[0].job.id
+fn cost_of(row: Row, included: Set<JobId>, workload: Workload) -> Cost {
+  if day_list.is_declined(row) { return :declined }
+  job = row[0].job.id
   if included.has(job) { return :included }
-  minutes = workload.minutes(job, line[0].room().room_type)
+  minutes = workload.minutes(job, row[0].room().room_type)
   :takes(minutes else panic("a job has a time wherever its rules hold"))
 }
 
@@ -170,17 +173,15 @@ fn rushes_first(run: [Visit]) -> List<Visit> {
 
 fn sheet(date: Str, name: Str, rooms: [Visit]) -> Text {
   total = rooms.sum(room => room.minutes)
-  lines = unicode.format_table(rooms.flat_map(room => room.rows()), [])
-  "{date}: {printf.replace_control_chars(name)}, {total} min\n{lines}"
+  body = unicode.format_table(rooms.flat_map(room => room.table_rows()), [])
+  "{date}: {printf.replace_control_chars(name)}, {total} min\n{body}"
 }
 
-fn Visit.rows(self) -> List<List<Text>> {
-  List.filled_by(@lines.size, at => row(@lines[at], @costs[at], @is_rush))
+fn Visit.table_rows(self) -> List<List<Text>> {
+  List.filled_by(@rows.size, at => columns(@rows[at], @costs[at], @is_rush))
 }
 
-fn row(line: [Item], cost: Cost, is_rush: Bool) -> List<Text> {
-  var cells = day_list.row(line)
-  if is_rush { cells[0].add(" RUSH") }
-  cells.insert(2, cost.label())
-  cells
+fn columns(row: Row, cost: Cost, is_rush: Bool) -> List<Text> {
+  Cells { room, job, reasons } = day_list.cells(row)
+  [if is_rush { "{room} RUSH" } else { room }, job, cost.label(), reasons]
 }
