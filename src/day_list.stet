@@ -125,27 +125,7 @@ pub fn listed_days(by_day: ByDay) -> List<Day> {
   by_day.keys().sorted()
 }
 
-pub const no_work = "No work is due.\n"
-
-// All that's printed: the list of each of these days, with a blank row between them.
-pub spec fn printout(days: [Day], by_day: ByDay) -> [u8] {
-  if days.is_empty() { return no_work.bytes }
-  days.flat_map(day => section(day, day == days[0], by_day).bytes)
-}
-
-pub fn write<E>(days: [Day], by_day: ByDay, add: fn([u8]) fails E) {
-  if days.is_empty() { return add(no_work) }
-  for day in days { add(section(day, day == days[0], by_day)) }
-}
-
-fn section(day: Day, is_first: Bool, by_day: ByDay) -> Text {
-  claim result == list_for(day, by_day[day]) or result == "\n{list_for(day, by_day[day])}"
-
-  list = list_for(day, by_day[day])
-  if is_first { list } else { "\n{list}" }
-}
-
-fn list_for(day: Day, items: [Item]) -> Text {
+pub fn list_for(day: Day, items: [Item]) -> Text {
   // The rows are made from all of the day's items, and from no others.
   claim before rows_of(listed) { is_permutation(listed, items) }
 

@@ -7,6 +7,7 @@ import time
 import ./attendants
 import ./day_list
 import ./period { Period }
+import ./report { Layout }
 import ./rulebook { Rulebook }
 import ./rush
 import ./sheets
@@ -82,38 +83,30 @@ fn load_stays(options: Options, book: Rulebook) -> StayFile {
   stay_file.parse(bytes, book) catch e { fail rejection(options.stays, e) }
 }
 
-fn print_lists(days: [Day], by_day: day_list.ByDay) fails io.Error {
-  claim if succeeds { io.printed() == day_list.printout(days, by_day) }
+fn layout_for(options: Options, book: Rulebook, stays: [Stay]) -> Layout {
+  from book
 
-  io.with_stdout(add => day_list.write(days, by_day, add))
+  list = options.attendants else return :lists
+  :sheets(sheets.Plan {
+    names: attendants.names(list),
+    workload: book.workload,
+    rushes: rush.find(stays, options.period()),
+  })
 }
 
-fn print_sheets(days: [Day], by_day: day_list.ByDay, plan: sheets.Plan) fails io.Error {
-  claim if succeeds { io.printed() == sheets.printout(days, by_day, plan) }
+fn print_report(days: [Day], by_day: day_list.ByDay, layout: Layout) fails io.Error {
+  claim if succeeds { io.printed() == report.printout(days, by_day, layout) }
 
-  io.with_stdout(add => sheets.write(days, by_day, plan, add))
-}
-
-fn print_work(options: Options, book: Rulebook, stays: [Stay]) fails io.Error {
-  period = options.period()
-  by_day = day_list.gather(book.jobs, book.days_off, stays, period)
-  days = day_list.listed_days(by_day)
-  if options.attendants is some(list) {
-    print_sheets(days, by_day, sheets.Plan {
-      names: attendants.names(list),
-      workload: book.workload,
-      rushes: rush.find(stays, period),
-    })
-  } else {
-    print_lists(days, by_day)
-  }
+  io.with_stdout(add => report.write(days, by_day, layout, add))
 }
 
 fn run(options: Options) {
   // No list is printed unless both files were accepted.
   claim before io.with_stdout(_) { rulebook.parse returned _ and stay_file.parse returned _ }
-  claim before print_sheets(_, _, _) { rulebook.Rulebook.check_times returned _ }
   claim never uses Stdout except [io.with_stdout]
+  claim before print_report(_, _, layout) {
+    layout is :lists or rulebook.Rulebook.check_times returned _
+  }
 
   // If the rules file is refused, the run ends with its problems.
   claim every rulebook.parse(_) failed problems {
@@ -135,15 +128,16 @@ fn run(options: Options) {
       any stay_file.parse(_, _) returned guests {
         by_day = day_list.gather(book.jobs, book.days_off, guests.stays, options.period())
         days = day_list.listed_days(by_day)
-        if options.attendants is some(list) {
-          any print_sheets(plan: plan) returned _ {
-            plan.names == attendants.names(list)
-              and identical(plan.workload, book.workload)
-              and identical(plan.rushes, rush.find(guests.stays, options.period()))
-              and io.printed() == sheets.printout(days, by_day, plan)
-          }
-        } else {
-          io.printed() == day_list.printout(days, by_day)
+        any print_report(layout: layout) returned _ {
+          io.printed() == report.printout(days, by_day, layout)
+            and if options.attendants is some(list) {
+              layout is :sheets(plan)
+                and plan.names == attendants.names(list)
+                and identical(plan.workload, book.workload)
+                and identical(plan.rushes, rush.find(guests.stays, options.period()))
+            } else {
+              layout is :lists
+            }
         }
       }
     }
@@ -160,7 +154,9 @@ fn run(options: Options) {
   guests = load_stays(options, book)
   warn(options.stays, warnings.about_stays(guests, book, options.period()))
 
-  print_work(options, book, guests.stays) catch e {
+  by_day = day_list.gather(book.jobs, book.days_off, guests.stays, options.period())
+  layout = layout_for(options, book, guests.stays)
+  print_report(day_list.listed_days(by_day), by_day, layout) catch e {
     fail Failure { exit_code: 3, message: "roomservice: the list is incomplete: {e}" }
   }
 }

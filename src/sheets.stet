@@ -31,26 +31,7 @@ type Visit { rows: RoomRows, costs: List<Cost>, minutes: Size, is_rush: Bool }
   where costs.size == rows.size
   claim @minutes == @costs.sum(cost => cost.minutes())
 
-// All that's printed: the sheets of each of these days, with a blank row between them.
-pub spec fn printout(days: [Day], by_day: ByDay, plan: Plan) -> [u8] {
-  if days.is_empty() { return day_list.no_work.bytes }
-  days.flat_map(day => section(day, day == days[0], by_day, plan).bytes)
-}
-
-pub fn write<E>(days: [Day], by_day: ByDay, plan: Plan, add: fn([u8]) fails E) {
-  if days.is_empty() { return add(day_list.no_work) }
-  for day in days { add(section(day, day == days[0], by_day, plan)) }
-}
-
-fn section(day: Day, is_first: Bool, by_day: ByDay, plan: Plan) -> Text {
-  claim result == sheets_for(day, by_day[day], plan)
-    or result == "\n{sheets_for(day, by_day[day], plan)}"
-
-  sheets = sheets_for(day, by_day[day], plan)
-  if is_first { sheets } else { "\n{sheets}" }
-}
-
-fn sheets_for(day: Day, items: [Item], plan: Plan) -> Text {
+pub fn sheets_for(day: Day, items: [Item], plan: Plan) -> Text {
   // The rows are made from all of the day's items, as they are for its list.
   claim before day_list.rows_of(listed) { identical(listed, day_list.in_order(items)) }
 
