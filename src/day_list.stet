@@ -6,6 +6,7 @@ import ./days_off { DaysOff }
 import ./jobs { Job, JobId }
 import ./period { Period }
 import ./rooms { Room, RoomKey }
+import ./sorted_runs
 import ./stays { Day, Stay }
 import ./work { Task }
 
@@ -200,27 +201,8 @@ pub fn rows_of(items: [Item]) -> List<Row> {
 
   claim are_in_room_order(result)
 
-  proof runs_are_in_order(items)
+  proof sorted_runs.are_in_order(items, item => item.place())
   items.chunks_by(item => item.place())
-}
-
-proof fn runs_are_in_order(items: [Item]) {
-  require is_in_order(items)
-
-  spec runs = items.chunks_by(item => item.place())
-  claim every run in runs { not run[0].place() < items[0].place() }
-  claim every later in 0..runs.size {
-    every earlier in 0..later { runs[earlier][0].place() < runs[later][0].place() }
-  }
-
-  decreases items.size
-
-  if items.size > 0 {
-    rest = items[runs[0].size..]
-    prove identical(runs, [items[..runs[0].size]] + rest.chunks_by(item => item.place()))
-    prove if rest.size > 0 { items[0].place() < rest[0].place() }
-    runs_are_in_order(rest)
-  }
 }
 
 // One guest's declining doesn't excuse a job that's also due for another reason.

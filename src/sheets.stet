@@ -6,6 +6,7 @@ import ./jobs { JobId }
 import ./rooms { RoomKey }
 import ./rush { Rushes }
 import ./sharing
+import ./sorted_runs
 import ./stays { Day }
 import ./workload { Workload, Minutes }
 
@@ -75,27 +76,8 @@ fn by_room(rows: [Row]) -> List<RoomRows> {
   proved require day_list.are_in_room_order(rows)
   claim identical(result.flat_map(room => room), rows) and are_whole_rooms(result)
 
-  proof rooms_are_in_order(rows)
+  proof sorted_runs.are_in_order(rows, row => row[0].room().key)
   rows.chunks_by(row => row[0].room().key)
-}
-
-proof fn rooms_are_in_order(rows: [Row]) {
-  require day_list.are_in_room_order(rows)
-
-  spec runs = rows.chunks_by(row => row[0].room().key)
-  claim every run in runs { not room_of(run[0]) < room_of(rows[0]) }
-  claim every later in 0..runs.size {
-    every earlier in 0..later { room_of(runs[earlier][0]) < room_of(runs[later][0]) }
-  }
-
-  decreases rows.size
-
-  if rows.size > 0 {
-    rest = rows[runs[0].size..]
-    prove identical(runs, [rows[..runs[0].size]] + rest.chunks_by(row => row[0].room().key))
-    prove if rest.size > 0 { room_of(rows[0]) < room_of(rest[0]) }
-    rooms_are_in_order(rest)
-  }
 }
 
 fn visit(day: Day, rows: RoomRows, plan: Plan) -> Visit {
