@@ -3,11 +3,15 @@ import time
 import ./days_off { DayOff, DaysOff, NoWeekdayLeft, Weekday }
 import ./jobs { Interval, Job, JobId, Repeat, RoomType, Rule, Scope }
 import ./rooms { Declaration, Directory, Range, Room }
+import ./rules_file/phrases {
+  eat_separator, is_at_every_first, missing_colon, parse_cardinal, read_interval, read_word,
+  words_of,
+}
+import ./rules_file/type_names { RoomTypes, read_new_type_name, read_room_types }
 import ./source { Line, Mistake, Problem, Problems, Words, is_reported }
 import ./workload { Estimate, Minutes, TimeScope, Workload }
 
-type RoomTypes = Map<Text, RoomType>  // by name key
-type JobIds = Map<Text, JobId>        // by name key
+type JobIds = Map<Text, JobId>  // by name key
 
 // What the file's "types are" line allows, by name key.
 data TypeList { names: Set<Text>, line_number: Int }
@@ -391,40 +395,6 @@ fn read_rooms(text: Str) -> RoomsLine {
   RoomsLine { ranges, type_name }
 }
 
-// Reads a name that's being given to a type.
-fn read_new_type_name(edit words: Words) -> Text {
-  name = read_type_name(edit words)
-  if name.has('#') {
-    fail Mistake { message: "a comment has to be on a line of its own" }
-  }
-
-  if ends_as_a_rule(name) { fail missing_colon() }
-  name
-}
-
-fn missing_colon() -> Mistake {
-  Mistake { message: `expected a job, a colon and when it's due, as in "Change sheets: daily"` }
-}
-
-// "Room carpets are vacuumed daily" is meant as a rule, though it has the shape of a rooms line.
-fn ends_as_a_rule(type_name: Str) -> Bool {
-  var words = Words(type_name)
-  loop {
-    if words.eat("at checkout") or eat_interval(edit words) {
-      if words.peek() is none or words.next_is("in") { return true }
-    } else if not words.skip() {
-      return false
-    }
-  }
-}
-
-fn eat_interval(edit words: Words) -> Bool {
-  var ahead = copy words
-  _ = read_interval(edit ahead) catch _ { return false }
-  words = ahead
-  true
-}
-
 fn Hotel.add_rooms(edit self, rooms: RoomsLine, line: Line) {
   claim if succeeds { @has_rooms(rooms, line.number) }
   claim identical(@type_list, old @type_list)
@@ -460,29 +430,6 @@ fn read_range(edit words: Words) -> Range {
   last = if words.eat("to") { read_word(edit words, "a room") } else { first }
   Range.between(first, last) else fail Mistake { message: "can't count up from {first} to {last}" }
 }
-
-// These end a name, so they can't be part of a room's or a room type's.
-fn is_at_name_end(words: Words) -> Bool {
-  words.peek() is none or [",", "and", "are", "except"].any(keyword => words.next_is(keyword))
-}
-
-fn read_word(edit words: Words, what: Str) -> Text {
-  if is_at_name_end(words) { fail words.expected(what) }
-  words.read(what, word => "{word}")
-}
-
-fn read_type_name(edit words: Words) -> Text {
-  var name = read_word(edit words, "a type of room")
-  while not is_at_name_end(words) { name.add(" {read_word(edit words, "a type of room")}") }
-  source.name_key(name.trim_suffix("."))
-}
-
-fn eat_separator(edit words: Words) -> Bool {
-  words.eat(", and") or words.eat(",") or words.eat("and")
-}
-
-// Returns the words of a line, or of what follows its colon. It may end with a full stop.
-fn words_of(text: Str) -> Words { Words(source.as_seen(text).trim_suffix(".")) }
 
 data NamedRule { name: Text, rule: Rule }
 
@@ -544,49 +491,6 @@ fn read_rule(edit words: Words, room_types: RoomTypes) -> Rule {
   Rule { timing: :repeating(Repeat { nights, skips_checkout }), scope }
 }
 
-fn is_at_every_first(take words: Words) -> Bool {
-  words.eat("every") and words.peek() is some(word) and parse_ordinal(word.lower_ascii()) == 1
-}
-
-fn read_interval(edit words: Words) -> Interval {
-  if words.eat("daily") or words.eat("nightly") { return 1 }
-  if words.eat("weekly") { return 7 }
-  if not words.eat("every") {
-    fail words.expected(`"daily", "weekly", "every", "at checkout", "takes" or "includes"`)
-  }
-
-  if words.eat("night") or words.eat("day") { return 1 }
-
-  nights = words.read("a number of nights, from 1 up", word => parse_count(word.lower_ascii()))
-  if not ["night", "nights", "day", "days"].any(unit => words.eat(unit)) {
-    fail words.expected(`"nights" or "days"`)
-  }
-
-  nights
-}
-
-const cardinals: List<Text> = [
-  "one", "two", "three", "four", "five", "six", "seven", "eight", "nine", "ten",
-]
-
-const ordinals: List<Text> = [
-  "first", "second", "third", "fourth", "fifth", "sixth", "seventh", "eighth", "ninth", "tenth",
-]
-
-// Reads "3", "3rd", "three" or "third".
-fn parse_count(word: Str) -> Interval? {
-  if word == "other" { return 2 }
-  if cardinals.find(word) is some(at) { return at + 1 }
-  parse_ordinal(word) else Interval.of(try word.parse_digits(10))
-}
-
-// Reads "3rd" or "third".
-fn parse_ordinal(word: Str) -> Interval? {
-  if ordinals.find(word) is some(at) { return at + 1 }
-  digits = try ["st", "nd", "rd", "th"].filter_map(ending => word.strip_suffix(ending)).first()
-  Interval.of(try digits.parse_digits(10))
-}
-
 fn read_scope(edit words: Words, room_types: RoomTypes) -> Scope {
   if words.eat("in") { return :only(read_room_types(edit words, room_types)) }
   if words.eat(", except in") or words.eat("except in") {
@@ -594,21 +498,6 @@ fn read_scope(edit words: Words, room_types: RoomTypes) -> Scope {
   }
 
   :everywhere
-}
-
-fn read_room_types(edit words: Words, room_types: RoomTypes) -> List<RoomType> {
-  var found = List<RoomType>()
-  loop {
-    name = read_type_name(edit words)
-    found.push(room_types.get(name) else fail unknown_room_type(name, room_types))
-    if not eat_separator(edit words) or words.next_is("except") { return found }
-  }
-}
-
-fn unknown_room_type(name: Str, room_types: RoomTypes) -> Mistake {
-  known = room_types.keys().join(", ")
-  hint = if known.is_empty() { "" } else { " (the types are: {known})" }
-  Mistake { message: "no rooms are declared as \"{name}\"{hint}" }
 }
 
 fn read_workload(
@@ -680,11 +569,7 @@ fn find_part(name: Str, job_ids: JobIds) -> JobId {
   job_ids.get(source.name_key(bare)) else fail unknown_job(bare, `after "includes"`)
 }
 
-// Reads "3" or "three".
-fn parse_minutes(word: Str) -> Minutes? {
-  if cardinals.find(word.lower_ascii()) is some(at) { return at + 1 }
-  Minutes.of(try word.parse_digits(10))
-}
+fn parse_minutes(word: Str) -> Minutes? { Minutes.of(try parse_cardinal(word.lower_ascii())) }
 
 fn unknown_job(name: Str, place: Str) -> Mistake {
   shown = source.single_spaced(name)
