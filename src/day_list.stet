@@ -19,7 +19,14 @@ pub fn Item.room(self) -> read Room { @stay.legs[@task.leg].room }
 fn Item.place(self) -> (read RoomKey, JobId) { (@room().key, @job.id) }
 
 // The items that are printed together, since they're for one job in one room on one day.
-pub type Row = [Item]
+pub data Row { items: [Item] } where items.size > 0
+
+pub fn Row.room(self) -> read Room { @items[0].room() }
+
+pub fn Row.job(self) -> read Job { @items[0].job }
+
+// One guest's declining doesn't excuse a job that's also due for another reason.
+pub fn Row.is_declined(self) -> Bool { @items.all(item => item.task.reason is :declined) }
 
 pub type ByDay = Map<Day, List<Item>>
 
@@ -177,8 +184,8 @@ spec fn is_in_order(items: [Item]) -> Bool {
 }
 
 pub spec fn are_in_room_order(rows: [Row]) -> Bool {
-  (every row in rows { row.size > 0 }) and every later in 0..rows.size {
-    every earlier in 0..later { not rows[later][0].room().key < rows[earlier][0].room().key }
+  every later in 0..rows.size {
+    every earlier in 0..later { not rows[later].room().key < rows[earlier].room().key }
   }
 }
 
@@ -187,45 +194,44 @@ pub fn rows_of(items: [Item]) -> List<Row> {
   proved require is_in_order(items)
 
   // The rows have the day's items between them, and no others.
-  claim identical(result.flat_map(row => row), items)
+  claim identical(result.flat_map(row => row.items), items)
   claim every row in result {
-    row.size > 0 and every item in row { is_same_job_and_room(item, row[0]) }
+    every item in row.items { is_same_job_and_room(item, row.items[0]) }
   }
 
   // A job has one row for a room, even if it's due for two reasons or two guests.
   claim every later in 0..result.size {
     every earlier in 0..later {
-      not is_same_job_and_room(result[earlier][0], result[later][0])
+      not is_same_job_and_room(result[earlier].items[0], result[later].items[0])
     }
   }
 
   claim are_in_room_order(result)
 
   proof sorted_runs.are_in_order(items, item => item.place())
-  items.chunks_by(item => item.place())
+  runs = items.chunks_by(item => item.place())
+  rows = runs.map(run => Row { items: run })
+  proof flat_map_same(rows, row => row.items, runs, run => run)
+  rows
 }
-
-// One guest's declining doesn't excuse a job that's also due for another reason.
-pub fn is_declined(row: Row) -> Bool { row.all(item => item.task.reason is :declined) }
 
 // What's printed for a row, on a list or a sheet.
 pub data Cells { room: Text, job: Text, reasons: Text }
 
 pub fn cells(row: Row) -> Cells {
-  require row.size > 0
-  spec first = row[0]
+  spec first = row.items[0]
   claim result.room == "  {first.stay.legs[first.task.leg].room.name}"
-  claim if any item in row { item.task.reason is not :declined } {
+  claim if any item in row.items { item.task.reason is not :declined } {
     result.job == "[ ] {first.job.name}"
   } else {
     result.job == "[-] {first.job.name}"
   }
 
-  box = if is_declined(row) { "[-]" } else { "[ ]" }
+  box = if row.is_declined() { "[-]" } else { "[ ]" }
   Cells {
-    room: "  {row[0].room().name}",
-    job: "{box} {row[0].job.name}",
-    reasons: row.map(item => item.note()).join("; "),
+    room: "  {row.room().name}",
+    job: "{box} {row.job().name}",
+    reasons: row.items.map(item => item.note()).join("; "),
   }
 }
 

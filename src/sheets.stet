@@ -60,12 +60,12 @@ fn sheets_of(day: Day, names: [Text], shares: [List<Visit>]) -> Text {
   List.filled_by(shares.size, at => sheet(date, names[at], shares[at])).join("\n")
 }
 
-spec fn room_of(row: Row) -> RoomKey { row[0].room().key }
+spec fn room_of(row: Row) -> RoomKey { row.room().key }
 
 // Whether each of these has rows for just one room, and no other has any for that room.
 spec fn are_whole_rooms(rooms: [RoomRows]) -> Bool {
   (every room in rooms {
-    room.size > 0 and every row in room { row.size > 0 and room_of(row) == room_of(room[0]) }
+    room.size > 0 and every row in room { room_of(row) == room_of(room[0]) }
   })
     and every later in 0..rooms.size {
       every earlier in 0..later { room_of(rooms[earlier][0]) < room_of(rooms[later][0]) }
@@ -76,31 +76,31 @@ fn by_room(rows: [Row]) -> List<RoomRows> {
   proved require day_list.are_in_room_order(rows)
   claim identical(result.flat_map(room => room), rows) and are_whole_rooms(result)
 
-  proof sorted_runs.are_in_order(rows, row => row[0].room().key)
-  rows.chunks_by(row => row[0].room().key)
+  proof sorted_runs.are_in_order(rows, row => row.room().key)
+  rows.chunks_by(row => row.room().key)
 }
 
 fn visit(day: Day, rows: RoomRows, plan: Plan) -> Visit {
   from rows
   claim identical(result.rows, rows)
 
-  is_rush = plan.rushes.has((day, rows[0][0].room().key))
+  is_rush = plan.rushes.has((day, rows[0].room().key))
   costs = costs_of(rows, plan.workload)
   Visit { rows, costs, minutes: costs.sum(cost => cost.minutes()), is_rush }
 }
 
 // Returns the cost of each of one room's rows. A job that was declined includes nothing.
 fn costs_of(rows: RoomRows, workload: Workload) -> List<Cost> {
-  to_do = rows.filter(row => not day_list.is_declined(row)).map(row => row[0].job.id)
+  to_do = rows.filter(row => not row.is_declined()).map(row => row.job().id)
   included = workload.included_by(to_do)
   rows.map(row => cost_of(row, included, workload))
 }
 
 fn cost_of(row: Row, included: Set<JobId>, workload: Workload) -> Cost {
-  if day_list.is_declined(row) { return :declined }
-  job = row[0].job.id
+  if row.is_declined() { return :declined }
+  job = row.job().id
   if included.has(job) { return :included }
-  minutes = workload.minutes(job, row[0].room().room_type)
+  minutes = workload.minutes(job, row.room().room_type)
   :takes(minutes else panic("a job has a time wherever its rules hold"))
 }
 
