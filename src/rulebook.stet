@@ -3,6 +3,9 @@ import time
 import ./days_off { DayOff, DaysOff, NoWeekdayLeft, Weekday }
 import ./jobs { Interval, Job, JobId, Repeat, RoomType, Rule, Scope }
 import ./rooms { Declaration, Directory, Range, Room }
+import ./rules_file/line_kind {
+  LinesByKind, days_off_opening, kind_of, reserved_openings, types_opening,
+}
 import ./rules_file/phrases {
   eat_separator, is_at_every_first, missing_colon, parse_cardinal, read_interval, read_word,
   words_of,
@@ -55,10 +58,12 @@ pub type Rulebook {
 // In the stay file, this stands for all the repeating jobs.
 pub const every_job = "everything"
 
-// Whether this line is the hotel's list of types, or else the hotel has all the rooms that the line
-// declares, with their type.
+spec fn Hotel.has_type_list(self, line: Line) -> Bool {
+  @type_list is some(list) and list.comes_from(line)
+}
+
+// Whether the hotel has all the rooms that this line declares, with their type.
 spec fn Hotel.follows(self, line: Line) -> Bool {
-  if is_type_list(line) { return @type_list is some(list) and list.comes_from(line) }
   read_rooms(line.text) returns rooms and @has_rooms(rooms, line.number)
 }
 
@@ -115,7 +120,7 @@ spec fn are_named_in(days_off: DaysOff, lines: [Line]) -> Bool {
   every day_off: DayOff {
     if days_off.names(day_off) {
       any line in lines {
-        is_days_off(line) and read_days_off(line.text) returns named and named.has(day_off)
+        read_days_off(line.text) returns named and named.has(day_off)
       }
     }
   }
@@ -126,8 +131,7 @@ spec fn Rulebook.comes_from(self, lines: [Line]) -> Bool {
   every job in @jobs {
     every rule in job.rules {
       any line in lines {
-        is_rule(line)
-          and read_named_rule(line.text, @hotel.room_types) returns named
+        read_named_rule(line.text, @hotel.room_types) returns named
           and named.rule == rule
           and source.name_key(named.name) == source.name_key(job.name)
       }
@@ -150,14 +154,13 @@ pub fn parse(bytes: [u8]) -> Rulebook {
   // If the file is accepted, then every line was understood and is in force.
   claim if succeeds {
     source.lines(bytes) returns lines and every line in lines {
-      if is_rule(line) {
-        result.follows(line)
-      } else if is_workload(line) {
-        is_in_force(line, result.workload, result.job_ids, result.hotel.room_types)
-      } else if is_days_off(line) {
-        takes_off(line, result.days_off)
-      } else {
-        result.hotel.follows(line)
+      match kind_of(line) {
+        :type_list => result.hotel.has_type_list(line)
+        :rooms => result.hotel.follows(line)
+        :rule => result.follows(line)
+        :workload => is_in_force(line, result.workload, result.job_ids, result.hotel.room_types)
+        :days_off => takes_off(line, result.days_off)
+        :unknown => false
       }
     }
   }
@@ -165,102 +168,69 @@ pub fn parse(bytes: [u8]) -> Rulebook {
   // No other rule is, and no other day is off.
   claim if succeeds {
     source.lines(bytes) returns lines
-      and result.comes_from(lines)
-      and are_named_in(result.days_off, lines)
+      and result.comes_from(LinesByKind(lines).get(:rule))
+      and are_named_in(result.days_off, LinesByKind(lines).get(:days_off))
   }
 
   // If the file is refused, then the rules that are reported are just those that can't be
-  // understood.
+  // understood. No bad line of types, rooms or days off is passed over, nor any of no known kind.
   claim if fails Problems { found }
       and source.lines(bytes) returns lines
-      and read_hotel(lines) returns (hotel, _) {
+      and read_hotel(LinesByKind(lines)) returns (hotel, _) {
     found.size > 0
       and (every problem in found { lines.has(problem.line) })
       and every line in lines {
-        if is_rule(line) {
-          is_reported(line, found) == (read_named_rule(line.text, hotel.room_types) fails)
-        } else {
-          is_workload(line) or is_days_off(line) or is_reported(line, found) or hotel.follows(line)
+        reported = is_reported(line, found)
+        match kind_of(line) {
+          :type_list => reported or hotel.has_type_list(line)
+          :rooms => reported or hotel.follows(line)
+          :rule => reported == (read_named_rule(line.text, hotel.room_types) fails)
+          :workload => true
+          :days_off => if read_days_off(line.text) fails { reported }
+          :unknown => reported
         }
       }
   }
 
-  // So is each line of days off that can't be understood.
-  claim if fails Problems { found } and source.lines(bytes) returns lines {
-    every line in lines {
-      if is_days_off(line) and read_days_off(line.text) fails { is_reported(line, found) }
-    }
-  }
-
-  lines = source.lines(bytes)
-
-  // Rooms are read first and the workload last, so that a line can name a type or a job that's
-  // below it.
-  (hotel, room_problems) = read_hotel(lines)
+  // The kinds are read in this order so that a line can name a type or a job that's below it.
+  by_kind = LinesByKind(source.lines(bytes))
+  (hotel, hotel_problems) = read_hotel(by_kind)
   var book = Rulebook { hotel }
-  rule_problems = book.add_rules(lines)
-  (workload, effort_problems) = read_workload(lines, book.job_ids, book.hotel.room_types)
+  rule_problems = book.add_rules(by_kind.get(:rule))
+  (workload, workload_problems) =
+    read_workload(by_kind.get(:workload), book.job_ids, book.hotel.room_types)
   book.workload = workload
-  (days_off, day_problems) = find_days_off(lines)
+  (days_off, day_problems) = find_days_off(by_kind.get(:days_off))
   book.days_off = days_off
+  unknown = by_kind.get(:unknown).map(line => Problem { line, message: missing_colon().message })
 
-  // Each kind of line is reported just by its own reader.
-  spec problems = room_problems + rule_problems + effort_problems + day_problems
-  prove every line in lines {
-    is_reported(line, problems)
-      == (is_reported(line, room_problems)
-        or is_reported(line, rule_problems)
-        or is_reported(line, effort_problems)
-        or is_reported(line, day_problems))
-  }
-
-  prove every problem in problems { lines.has(problem.line) }
-  prove every line in lines {
-    if is_rule(line) {
-      is_reported(line, problems) == (read_named_rule(line.text, book.hotel.room_types) fails)
-    }
-  }
-
-  source.fail_if_any(room_problems + rule_problems + effort_problems + day_problems)
+  source.fail_if_any(hotel_problems + rule_problems + workload_problems + day_problems + unknown)
   book
 }
 
-fn is_about_a_job(line: Line) -> Bool { line.text.has(':') }
-
-// Whether it says what a job takes or includes, and not when it's due.
-fn is_workload(line: Line) -> Bool {
-  words = words_of(line.text.cut(':').1 else "")
-  is_about_a_job(line) and (words.next_is("takes") or words.next_is("includes"))
-}
-
-fn is_rule(line: Line) -> Bool { is_about_a_job(line) and not is_workload(line) }
-
-fn is_type_list(line: Line) -> Bool {
-  var words = Words(line.text)
-  not is_about_a_job(line) and words.eat("types are")
-}
-
-fn is_days_off(line: Line) -> Bool {
-  if is_about_a_job(line) { return false }
-  var words = Words(line.text)
-  words.eat("days off are")
-}
-
-fn read_hotel(lines: [Line]) -> (Hotel, List<Problem>) {
-  claim every line in lines {
-    is_about_a_job(line)
-      or is_days_off(line)
-      or result.0.follows(line)
-      or is_reported(line, result.1)
+fn read_hotel(by_kind: LinesByKind) -> (Hotel, List<Problem>) {
+  claim every line in by_kind.get(:type_list) {
+    result.0.has_type_list(line) or is_reported(line, result.1)
   }
 
-  claim every problem in result.1 { lines.has(problem.line) and not is_about_a_job(problem.line) }
+  claim every line in by_kind.get(:rooms) { result.0.follows(line) or is_reported(line, result.1) }
+  claim every problem in result.1 {
+    by_kind.get(:type_list).has(problem.line) or by_kind.get(:rooms).has(problem.line)
+  }
 
   // The list is read first, since it holds for the rooms above it too.
-  (type_list, list_problems) = find_type_list(lines)
-  var hotel = Hotel { type_list }, problems = list_problems
+  (type_list, list_problems) = find_type_list(by_kind.get(:type_list))
+  (hotel, room_problems) = read_all_rooms(by_kind.get(:rooms), type_list)
+  (hotel, list_problems + room_problems)
+}
+
+fn read_all_rooms(lines: [Line], take type_list: TypeList?) -> (Hotel, List<Problem>) {
+  claim identical(result.0.type_list, old type_list)
+  claim every line in lines { result.0.follows(line) or is_reported(line, result.1) }
+  claim every problem in result.1 { lines.has(problem.line) }
+
+  var hotel = Hotel { type_list }, problems = List<Problem>()
   for line in lines {
-    if is_about_a_job(line) or is_type_list(line) or is_days_off(line) { continue }
     hotel.add_rooms(read_rooms(line.text), line) catch mistake {
       problems.push(Problem { line, message: mistake.message })
     }
@@ -271,17 +241,14 @@ fn read_hotel(lines: [Line]) -> (Hotel, List<Problem>) {
 
 fn find_type_list(lines: [Line]) -> (TypeList?, List<Problem>) {
   claim every line in lines {
-    if is_type_list(line) {
-      (result.0 is some(list) and list.comes_from(line)) or is_reported(line, result.1)
-    }
+    (result.0 is some(list) and list.comes_from(line)) or is_reported(line, result.1)
   }
 
-  claim every problem in result.1 { lines.has(problem.line) and not is_about_a_job(problem.line) }
+  claim every problem in result.1 { lines.has(problem.line) }
 
-  found = lines.filter(line => is_type_list(line))
-  first = found.first() else return (none, [])
+  first = lines.first() else return (none, [])
   repeated = "the types are already listed on line {first.number}"
-  problems = found[1..].map(line => Problem { line, message: repeated })
+  problems = lines[1..].map(line => Problem { line, message: repeated })
   names = read_type_list(first.text) catch mistake {
     return (none, problems + [Problem { line: first, message: mistake.message }])
   }
@@ -292,30 +259,21 @@ fn find_type_list(lines: [Line]) -> (TypeList?, List<Problem>) {
 fn Rulebook.add_rules(edit self, lines: [Line]) -> List<Problem> {
   claim identical(@hotel, old @hotel)
   claim if (old self).comes_from(lines) { @comes_from(lines) }
-  claim every line in lines {
-    not is_rule(line) or @follows(line) or is_reported(line, result)
-  }
+  claim every line in lines { @follows(line) or is_reported(line, result) }
 
   claim every line in lines {
-    if is_rule(line) and read_named_rule(line.text, @hotel.room_types) fails {
-      is_reported(line, result)
-    }
+    if read_named_rule(line.text, @hotel.room_types) fails { is_reported(line, result) }
   }
 
   claim every problem in result {
-    lines.has(problem.line)
-      and is_rule(problem.line)
-      and read_named_rule(problem.line.text, @hotel.room_types) fails
+    lines.has(problem.line) and read_named_rule(problem.line.text, @hotel.room_types) fails
   }
 
   var problems = List<Problem>()
   for done, line in lines {
     invariant if (old self).comes_from(lines) { @comes_from(lines) }
-    invariant every earlier in lines[..done] {
-      not is_rule(earlier) or @follows(earlier) or is_reported(earlier, problems)
-    }
+    invariant every earlier in lines[..done] { @follows(earlier) or is_reported(earlier, problems) }
 
-    if not is_rule(line) { continue }
     named = read_named_rule(line.text, @hotel.room_types) catch mistake {
       problems.push(Problem { line, message: mistake.message })
       continue
@@ -327,7 +285,7 @@ fn Rulebook.add_rules(edit self, lines: [Line]) -> List<Problem> {
     prove @follows(line)
 
     prove every earlier in lines[..done] {
-      if is_rule(earlier) and before.follows(earlier) { @follows(earlier) }
+      if before.follows(earlier) { @follows(earlier) }
     }
   }
 
@@ -372,8 +330,7 @@ pub fn Rulebook.check_times(self) {
 // Reads a line such as "types are standard rooms, suites and lofts".
 fn read_type_list(text: Str) -> Set<Text> {
   var words = Words(text)
-  words.need("types")
-  words.need("are")
+  words.need(types_opening)
   var names: List<Text> = [read_new_type_name(edit words)]
   while eat_separator(edit words) { names.push(read_new_type_name(edit words)) }
   words.need_end()
@@ -385,8 +342,7 @@ data RoomsLine { ranges: List<Range>, type_name: Text }
 // Reads a line such as "rooms 101 to 110, 12A are standard rooms".
 fn read_rooms(text: Str) -> RoomsLine {
   var words = Words(text)
-  if not (words.eat("rooms") or words.eat("room")) { fail missing_colon() }
-
+  _ = words.skip()  // This is "rooms" or "room", which gave the line its kind.
   var ranges: List<Range> = [read_range(edit words)]
   while eat_separator(edit words) { ranges.push(read_range(edit words)) }
   words.need("are")
@@ -443,7 +399,7 @@ fn read_named_rule(text: Str, room_types: RoomTypes) -> NamedRule {
   }
 
   var name_words = Words(name)
-  for opening in ["days off are", "types are"] {
+  for opening in reserved_openings {
     if name_words.eat(opening) {
       fail Mistake {
         message: "a job's name can't begin with \"{opening}\"; is a line break missing?",
@@ -506,23 +462,17 @@ fn read_workload(
   room_types: RoomTypes,
 ) -> (Workload, List<Problem>) {
   claim every line in lines {
-    not is_workload(line)
-      or is_in_force(line, result.0, job_ids, room_types)
-      or is_reported(line, result.1)
+    is_in_force(line, result.0, job_ids, room_types) or is_reported(line, result.1)
   }
 
-  claim every line in lines { is_workload(line) returns _ }
-  claim every problem in result.1 { lines.has(problem.line) and is_workload(problem.line) }
+  claim every problem in result.1 { lines.has(problem.line) }
 
   var workload = Workload(), problems = List<Problem>()
   for done, line in lines {
     invariant every earlier in lines[..done] {
-      not is_workload(earlier)
-        or is_in_force(earlier, workload, job_ids, room_types)
-        or is_reported(earlier, problems)
+      is_in_force(earlier, workload, job_ids, room_types) or is_reported(earlier, problems)
     }
 
-    if not is_workload(line) { continue }
     add_statement(
       edit workload,
       read_statement(line.text, job_ids, room_types),
@@ -597,21 +547,17 @@ fn add_statement(edit workload: Workload, statement: Statement, line_number: Int
 }
 
 fn find_days_off(lines: [Line]) -> (DaysOff, List<Problem>) {
-  claim every line in lines {
-    not is_days_off(line) or takes_off(line, result.0) or is_reported(line, result.1)
-  }
+  claim every line in lines { takes_off(line, result.0) or is_reported(line, result.1) }
 
   claim every line in lines {
-    if is_days_off(line) and read_days_off(line.text) fails { is_reported(line, result.1) }
+    if read_days_off(line.text) fails { is_reported(line, result.1) }
   }
 
   claim are_named_in(result.0, lines)
-  claim every line in lines { is_days_off(line) returns _ }
-  claim every problem in result.1 { lines.has(problem.line) and not is_about_a_job(problem.line) }
+  claim every problem in result.1 { lines.has(problem.line) }
 
   var days_off = DaysOff(), problems = List<Problem>()
   for line in lines {
-    if not is_days_off(line) { continue }
     days_off.add(read_days_off(line.text)) catch e {
       message: Text = match e {
         Mistake(mistake) => mistake.message
@@ -628,7 +574,7 @@ fn find_days_off(lines: [Line]) -> (DaysOff, List<Problem>) {
 // Reads a line such as "days off are Sundays, 2027-12-24 and 2028-01-01".
 fn read_days_off(text: Str) -> List<DayOff> {
   var words = words_of(text), found = List<DayOff>()
-  for keyword in ["days", "off", "are"] { words.need(keyword) }
+  words.need(days_off_opening)
   loop {
     found.push(words.read("a weekday, or a date such as 2027-01-31", word => parse_day_off(word)))
     if not eat_separator(edit words) { break }
