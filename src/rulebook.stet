@@ -1,11 +1,9 @@
 // Reads the rules file. README.md has its grammar.
-import time
-import ./days_off { DayOff, DaysOff, NoWeekdayLeft, Weekday }
+import ./days_off { DaysOff }
 import ./jobs { Interval, Job, JobId, Repeat, RoomType, Rule, Scope }
 import ./rooms { Declaration, Directory, Range, Room }
-import ./rules_file/line_kind {
-  LinesByKind, days_off_opening, kind_of, reserved_openings, types_opening,
-}
+import ./rules_file/days_off_lines
+import ./rules_file/line_kind { LinesByKind, kind_of, reserved_openings, types_opening }
 import ./rules_file/phrases {
   eat_separator, is_at_every_first, missing_colon, parse_cardinal, read_interval, read_word,
   words_of,
@@ -110,22 +108,6 @@ spec fn Statement.is_in(self, workload: Workload, line_number: Int) -> Bool {
   }
 }
 
-// Whether all the days that this line names are off.
-spec fn takes_off(line: Line, days_off: DaysOff) -> Bool {
-  read_days_off(line.text) returns named and every day_off in named { days_off.names(day_off) }
-}
-
-// Whether each day off is named by one of these lines.
-spec fn are_named_in(days_off: DaysOff, lines: [Line]) -> Bool {
-  every day_off: DayOff {
-    if days_off.names(day_off) {
-      any line in lines {
-        read_days_off(line.text) returns named and named.has(day_off)
-      }
-    }
-  }
-}
-
 // Whether each of a job's rules was read from one of these lines, which names that job.
 spec fn Rulebook.comes_from(self, lines: [Line]) -> Bool {
   every job in @jobs {
@@ -159,7 +141,7 @@ pub fn parse(bytes: [u8]) -> Rulebook {
         :rooms => result.hotel.follows(line)
         :rule => result.follows(line)
         :workload => is_in_force(line, result.workload, result.job_ids, result.hotel.room_types)
-        :days_off => takes_off(line, result.days_off)
+        :days_off => days_off_lines.is_in_force(line, result.days_off)
         :unknown => false
       }
     }
@@ -169,7 +151,7 @@ pub fn parse(bytes: [u8]) -> Rulebook {
   claim if succeeds {
     source.lines(bytes) returns lines
       and result.comes_from(LinesByKind(lines).get(:rule))
-      and are_named_in(result.days_off, LinesByKind(lines).get(:days_off))
+      and days_off_lines.account_for(LinesByKind(lines).get(:days_off), result.days_off)
   }
 
   // If the file is refused, then the rules that are reported are just those that can't be
@@ -186,7 +168,7 @@ pub fn parse(bytes: [u8]) -> Rulebook {
           :rooms => reported or hotel.follows(line)
           :rule => reported == (read_named_rule(line.text, hotel.room_types) fails)
           :workload => true
-          :days_off => if read_days_off(line.text) fails { reported }
+          :days_off => if days_off_lines.read_line(line.text) fails { reported }
           :unknown => reported
         }
       }
@@ -200,7 +182,7 @@ pub fn parse(bytes: [u8]) -> Rulebook {
   (workload, workload_problems) =
     read_workload(by_kind.get(:workload), book.job_ids, book.hotel.room_types)
   book.workload = workload
-  (days_off, day_problems) = find_days_off(by_kind.get(:days_off))
+  (days_off, day_problems) = days_off_lines.read_all(by_kind.get(:days_off))
   book.days_off = days_off
   unknown = by_kind.get(:unknown).map(line => Problem { line, message: missing_colon().message })
 
@@ -544,48 +526,4 @@ fn add_statement(edit workload: Workload, statement: Statement, line_number: Int
       }
     }
   }
-}
-
-fn find_days_off(lines: [Line]) -> (DaysOff, List<Problem>) {
-  claim every line in lines { takes_off(line, result.0) or is_reported(line, result.1) }
-
-  claim every line in lines {
-    if read_days_off(line.text) fails { is_reported(line, result.1) }
-  }
-
-  claim are_named_in(result.0, lines)
-  claim every problem in result.1 { lines.has(problem.line) }
-
-  var days_off = DaysOff(), problems = List<Problem>()
-  for line in lines {
-    days_off.add(read_days_off(line.text)) catch e {
-      message: Text = match e {
-        Mistake(mistake) => mistake.message
-        NoWeekdayLeft(_) => "this would take off all seven days of the week"
-      }
-
-      problems.push(Problem { line, message })
-    }
-  }
-
-  (days_off, problems)
-}
-
-// Reads a line such as "days off are Sundays, 2027-12-24 and 2028-01-01".
-fn read_days_off(text: Str) -> List<DayOff> {
-  var words = words_of(text), found = List<DayOff>()
-  words.need(days_off_opening)
-  loop {
-    found.push(words.read("a weekday, or a date such as 2027-01-31", word => parse_day_off(word)))
-    if not eat_separator(edit words) { break }
-  }
-
-  words.need_end()
-  found
-}
-
-// Reads "Sunday", "Sundays" or "2027-12-24".
-fn parse_day_off(word: Str) -> DayOff? {
-  if time.Date.parse(word) is some(date) { return :once(date.day_number()) }
-  :weekly(try Weekday.from_name(word.lower_ascii().trim_suffix("s")))
 }

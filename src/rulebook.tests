@@ -1,3 +1,5 @@
+import time
+import ./days_off { Weekday }
 import ./helpers { Seam, Unseen, sprinkled, standard, suite }
 import ./jobs { Timing }
 
