@@ -6,6 +6,8 @@ pub type RoomType = Size
 // A job's position in the list of jobs.
 pub type JobId = Size
 
+pub type JobIds = Map<Text, JobId>  // by name key
+
 // The number of nights between two repeats of a job.
 pub type Interval = Int where it >= 1
 

@@ -1,18 +1,16 @@
 // Reads the rules file. README.md has its grammar.
 import ./days_off { DaysOff }
-import ./jobs { Interval, Job, JobId, Repeat, RoomType, Rule, Scope }
+import ./jobs { Interval, Job, JobId, JobIds, Repeat, RoomType, Rule, Scope }
 import ./rooms { Declaration, Directory, Range, Room }
 import ./rules_file/days_off_lines
 import ./rules_file/line_kind { LinesByKind, kind_of, reserved_openings, types_opening }
 import ./rules_file/phrases {
-  eat_separator, is_at_every_first, missing_colon, parse_cardinal, read_interval, read_word,
-  words_of,
+  eat_separator, is_at_every_first, missing_colon, read_interval, read_word, words_of,
 }
 import ./rules_file/type_names { RoomTypes, read_new_type_name, read_room_types }
+import ./rules_file/workload_lines
 import ./source { Line, Mistake, Problem, Problems, Words, is_reported }
-import ./workload { Estimate, Minutes, TimeScope, Workload }
-
-type JobIds = Map<Text, JobId>  // by name key
+import ./workload { Workload }
 
 // What the file's "types are" line allows, by name key.
 data TypeList { names: Set<Text>, line_number: Int }
@@ -88,26 +86,6 @@ spec fn Rulebook.has_rule(self, named: NamedRule) -> Bool {
     and job.rules.has(named.rule)
 }
 
-// Whether what this line says of a job's time or parts is in the workload.
-spec fn is_in_force(
-  line: Line,
-  workload: Workload,
-  job_ids: JobIds,
-  room_types: RoomTypes,
-) -> Bool {
-  read_statement(line.text, job_ids, room_types) returns statement
-    and statement.is_in(workload, line.number)
-}
-
-spec fn Statement.is_in(self, workload: Workload, line_number: Int) -> Bool {
-  match self {
-    :takes(job, minutes, scopes) => every scope in scopes {
-      workload.has_time(job, scope, Estimate { minutes, line_number })
-    }
-    :includes(job, part) => workload.has_part(job, part)
-  }
-}
-
 // Whether each of a job's rules was read from one of these lines, which names that job.
 spec fn Rulebook.comes_from(self, lines: [Line]) -> Bool {
   every job in @jobs {
@@ -140,7 +118,8 @@ pub fn parse(bytes: [u8]) -> Rulebook {
         :type_list => result.hotel.has_type_list(line)
         :rooms => result.hotel.follows(line)
         :rule => result.follows(line)
-        :workload => is_in_force(line, result.workload, result.job_ids, result.hotel.room_types)
+        :workload =>
+          workload_lines.is_in_force(line, result.workload, result.job_ids, result.hotel.room_types)
         :days_off => days_off_lines.is_in_force(line, result.days_off)
         :unknown => false
       }
@@ -180,7 +159,7 @@ pub fn parse(bytes: [u8]) -> Rulebook {
   var book = Rulebook { hotel }
   rule_problems = book.add_rules(by_kind.get(:rule))
   (workload, workload_problems) =
-    read_workload(by_kind.get(:workload), book.job_ids, book.hotel.room_types)
+    workload_lines.read_all(by_kind.get(:workload), book.job_ids, book.hotel.room_types)
   book.workload = workload
   (days_off, day_problems) = days_off_lines.read_all(by_kind.get(:days_off))
   book.days_off = days_off
@@ -436,94 +415,4 @@ fn read_scope(edit words: Words, room_types: RoomTypes) -> Scope {
   }
 
   :everywhere
-}
-
-fn read_workload(
-  lines: [Line],
-  job_ids: JobIds,
-  room_types: RoomTypes,
-) -> (Workload, List<Problem>) {
-  claim every line in lines {
-    is_in_force(line, result.0, job_ids, room_types) or is_reported(line, result.1)
-  }
-
-  claim every problem in result.1 { lines.has(problem.line) }
-
-  var workload = Workload(), problems = List<Problem>()
-  for done, line in lines {
-    invariant every earlier in lines[..done] {
-      is_in_force(earlier, workload, job_ids, room_types) or is_reported(earlier, problems)
-    }
-
-    add_statement(
-      edit workload,
-      read_statement(line.text, job_ids, room_types),
-      line.number,
-    ) catch mistake {
-      problems.push(Problem { line, message: mistake.message })
-    }
-  }
-
-  (workload, problems)
-}
-
-type Statement = takes(job: JobId, Minutes, List<TimeScope>) | includes(job: JobId, part: JobId)
-
-// Reads a line such as "Full cleaning: takes 45 minutes in suites" or "Deep clean: includes Dust".
-fn read_statement(text: Str, job_ids: JobIds, room_types: RoomTypes) -> Statement {
-  (name, some(rest)) = text.cut(':') else panic("a line about the workload has a colon")
-  job = job_ids.get(source.name_key(name)) else fail unknown_job(name, "before the colon")
-  var words = words_of(rest)
-
-  // The name isn't read from the words, since they would set its commas apart.
-  if words.eat("includes") {
-    return :includes(job, find_part(source.as_seen(rest)["includes".size..], job_ids))
-  }
-
-  words.need("takes")
-  minutes = words.read("a number of minutes, from 1 to 600", word => parse_minutes(word))
-  if not (words.eat("minutes") or words.eat("minute")) { fail words.expected(`"minutes"`) }
-
-  scopes: List<TimeScope> = if words.eat("in") {
-    read_room_types(edit words, room_types).map(room_type => TimeScope.of_type(room_type))
-  } else {
-    [:all_others]
-  }
-
-  words.need_end()
-  :takes(job, minutes, scopes)
-}
-
-// A full stop may be the end of the line, or of the job's name.
-fn find_part(name: Str, job_ids: JobIds) -> JobId {
-  if job_ids.get(source.name_key(name)) is some(id) { return id }
-  bare = name.trim_suffix(".")
-  job_ids.get(source.name_key(bare)) else fail unknown_job(bare, `after "includes"`)
-}
-
-fn parse_minutes(word: Str) -> Minutes? { Minutes.of(try parse_cardinal(word.lower_ascii())) }
-
-fn unknown_job(name: Str, place: Str) -> Mistake {
-  shown = source.single_spaced(name)
-  if shown.is_empty() { return Mistake { message: "expected a job {place}" } }
-  Mistake { message: "no rule says when \"{shown}\" is due" }
-}
-
-fn add_statement(edit workload: Workload, statement: Statement, line_number: Int) {
-  claim if succeeds { statement.is_in(workload, line_number) }
-  claim workload.keeps(old workload)
-
-  match statement {
-    :takes(job, minutes, scopes) => {
-      workload.add_time(job, scopes, Estimate { minutes, line_number }) catch earlier {
-        what = if scopes.has(:all_others) { "a time" } else { "a time for a type here" }
-        fail Mistake { message: "this job already has {what}, on line {earlier.line_number}" }
-      }
-    }
-    :includes(job, part) => {
-      workload.add_part(job, part) catch _ {
-        fail Mistake { message: "this would make the job include itself" }
-      }
-    }
-  }
 }

@@ -2,6 +2,7 @@ import time
 import ./days_off { Weekday }
 import ./helpers { Seam, Unseen, sprinkled, standard, suite }
 import ./jobs { Timing }
+import ./workload { Minutes }
 
 const hotel = "rooms 101 to 110 are standard rooms\nRooms 301, 302, and 12A are Suites.\n"
 
