@@ -1,38 +1,15 @@
 // Reads the rules file. README.md has its grammar.
 import ./days_off { DaysOff }
-import ./jobs { Interval, Job, JobId, JobIds, Repeat, RoomType, Rule, Scope }
-import ./rooms { Declaration, Directory, Range, Room }
+import ./jobs { Interval, Job, JobId, JobIds, Repeat, Rule, Scope }
 import ./rules_file/days_off_lines
-import ./rules_file/line_kind { LinesByKind, kind_of, reserved_openings, types_opening }
-import ./rules_file/phrases {
-  eat_separator, is_at_every_first, missing_colon, read_interval, read_word, words_of,
-}
-import ./rules_file/type_names { RoomTypes, read_new_type_name, read_room_types }
+import ./rules_file/line_kind { LinesByKind, kind_of, reserved_openings }
+import ./rules_file/phrases { is_at_every_first, missing_colon, read_interval, words_of }
+import ./rules_file/rooms_lines { Hotel }
+import ./rules_file/type_list_lines
+import ./rules_file/type_names { RoomTypes, read_room_types }
 import ./rules_file/workload_lines
 import ./source { Line, Mistake, Problem, Problems, Words, is_reported }
 import ./workload { Workload }
-
-// What the file's "types are" line allows, by name key.
-data TypeList { names: Set<Text>, line_number: Int }
-
-// A type that has rooms, with the first line that gives it any.
-pub data DeclaredType { id: RoomType, name: Text, line: Line }
-
-type Hotel {
-  type_list: TypeList?,
-  room_types: RoomTypes = Map(),
-  declared_types: List<DeclaredType> = [],
-  directory: Directory = Directory(),
-}
-  // Every room has one of the named types, and with a list, every such name is on it.
-  claim every known: Declaration {
-    if @directory.has(known) {
-      any _, room_type in @room_types { room_type == known.room_type }
-    }
-  }
-  claim if @type_list is some(list) {
-    every name, _ in @room_types { list.names.has(name) }
-  }
 
 // Where a rule holds, and the line that says so.
 data RuleLine { job: JobId, scope: Scope, line: Line }
@@ -41,7 +18,7 @@ pub type Rulebook {
   pub readonly jobs: List<Job> = [],  // in the order of their first rules
   job_ids: JobIds = Map(),
   rule_lines: List<RuleLine> = [],
-  hotel: Hotel,
+  pub readonly hotel: Hotel,
   pub readonly workload: Workload = Workload(),
   pub readonly days_off: DaysOff = DaysOff(),
 }
@@ -53,27 +30,6 @@ pub type Rulebook {
 
 // In the stay file, this stands for all the repeating jobs.
 pub const every_job = "everything"
-
-spec fn Hotel.has_type_list(self, line: Line) -> Bool {
-  @type_list is some(list) and list.comes_from(line)
-}
-
-// Whether the hotel has all the rooms that this line declares, with their type.
-spec fn Hotel.follows(self, line: Line) -> Bool {
-  read_rooms(line.text) returns rooms and @has_rooms(rooms, line.number)
-}
-
-spec fn TypeList.comes_from(self, line: Line) -> Bool {
-  @line_number == line.number
-    and read_type_list(line.text) returns names
-    and identical(@names, names)
-}
-
-spec fn Hotel.has_rooms(self, rooms: RoomsLine, line_number: Int) -> Bool {
-  @room_types.get(rooms.type_name) is some(room_type) and every range in rooms.ranges {
-    @directory.has(Declaration { rooms: range, room_type, line_number })
-  }
-}
 
 // Whether this line's rule is among those of the job that it names.
 spec fn Rulebook.follows(self, line: Line) -> Bool {
@@ -115,8 +71,8 @@ pub fn parse(bytes: [u8]) -> Rulebook {
   claim if succeeds {
     source.lines(bytes) returns lines and every line in lines {
       match kind_of(line) {
-        :type_list => result.hotel.has_type_list(line)
-        :rooms => result.hotel.follows(line)
+        :type_list => type_list_lines.is_in_force(line, result.hotel.type_list)
+        :rooms => rooms_lines.is_in_force(line, result.hotel)
         :rule => result.follows(line)
         :workload =>
           workload_lines.is_in_force(line, result.workload, result.job_ids, result.hotel.room_types)
@@ -143,8 +99,8 @@ pub fn parse(bytes: [u8]) -> Rulebook {
       and every line in lines {
         reported = is_reported(line, found)
         match kind_of(line) {
-          :type_list => reported or hotel.has_type_list(line)
-          :rooms => reported or hotel.follows(line)
+          :type_list => reported or type_list_lines.is_in_force(line, hotel.type_list)
+          :rooms => reported or rooms_lines.is_in_force(line, hotel)
           :rule => reported == (read_named_rule(line.text, hotel.room_types) fails)
           :workload => true
           :days_off => if days_off_lines.read_line(line.text) fails { reported }
@@ -170,51 +126,10 @@ pub fn parse(bytes: [u8]) -> Rulebook {
 }
 
 fn read_hotel(by_kind: LinesByKind) -> (Hotel, List<Problem>) {
-  claim every line in by_kind.get(:type_list) {
-    result.0.has_type_list(line) or is_reported(line, result.1)
-  }
-
-  claim every line in by_kind.get(:rooms) { result.0.follows(line) or is_reported(line, result.1) }
-  claim every problem in result.1 {
-    by_kind.get(:type_list).has(problem.line) or by_kind.get(:rooms).has(problem.line)
-  }
-
   // The list is read first, since it holds for the rooms above it too.
-  (type_list, list_problems) = find_type_list(by_kind.get(:type_list))
-  (hotel, room_problems) = read_all_rooms(by_kind.get(:rooms), type_list)
+  (type_list, list_problems) = type_list_lines.read_all(by_kind.get(:type_list))
+  (hotel, room_problems) = rooms_lines.read_all(by_kind.get(:rooms), type_list)
   (hotel, list_problems + room_problems)
-}
-
-fn read_all_rooms(lines: [Line], take type_list: TypeList?) -> (Hotel, List<Problem>) {
-  claim identical(result.0.type_list, old type_list)
-  claim every line in lines { result.0.follows(line) or is_reported(line, result.1) }
-  claim every problem in result.1 { lines.has(problem.line) }
-
-  var hotel = Hotel { type_list }, problems = List<Problem>()
-  for line in lines {
-    hotel.add_rooms(read_rooms(line.text), line) catch mistake {
-      problems.push(Problem { line, message: mistake.message })
-    }
-  }
-
-  (hotel, problems)
-}
-
-fn find_type_list(lines: [Line]) -> (TypeList?, List<Problem>) {
-  claim every line in lines {
-    (result.0 is some(list) and list.comes_from(line)) or is_reported(line, result.1)
-  }
-
-  claim every problem in result.1 { lines.has(problem.line) }
-
-  first = lines.first() else return (none, [])
-  repeated = "the types are already listed on line {first.number}"
-  problems = lines[1..].map(line => Problem { line, message: repeated })
-  names = read_type_list(first.text) catch mistake {
-    return (none, problems + [Problem { line: first, message: mistake.message }])
-  }
-
-  (TypeList { names, line_number: first.number }, problems)
 }
 
 fn Rulebook.add_rules(edit self, lines: [Line]) -> List<Problem> {
@@ -253,22 +168,8 @@ fn Rulebook.add_rules(edit self, lines: [Line]) -> List<Problem> {
   problems
 }
 
-pub fn Rulebook.find_room(self, name: Str) -> Room? {
-  // If the file lists its types, no room has a type outside that list.
-  claim if result is some(room) and @hotel.type_list is some(list) {
-    any listed in list.names { @hotel.room_types.get(listed) == room.room_type }
-  }
-
-  @hotel.directory.find(name)
-}
-
 pub fn Rulebook.find_job(self, name: Str) -> read Job? {
   @jobs[try @job_ids.get(source.name_key(name))]
-}
-
-// Returns the types whose names were taken on trust, which is all of them if the file has no list.
-pub fn Rulebook.unchecked_types(self) -> [DeclaredType] {
-  if @hotel.type_list is none { @hotel.declared_types } else { [] }
 }
 
 // Fails with every rule that covers a room where its job has no time.
@@ -286,66 +187,6 @@ pub fn Rulebook.check_times(self) {
   }
 
   source.fail_if_any(problems)
-}
-
-// Reads a line such as "types are standard rooms, suites and lofts".
-fn read_type_list(text: Str) -> Set<Text> {
-  var words = Words(text)
-  words.need(types_opening)
-  var names: List<Text> = [read_new_type_name(edit words)]
-  while eat_separator(edit words) { names.push(read_new_type_name(edit words)) }
-  words.need_end()
-  Set.of(names)
-}
-
-data RoomsLine { ranges: List<Range>, type_name: Text }
-
-// Reads a line such as "rooms 101 to 110, 12A are standard rooms".
-fn read_rooms(text: Str) -> RoomsLine {
-  var words = Words(text)
-  _ = words.skip()  // This is "rooms" or "room", which gave the line its kind.
-  var ranges: List<Range> = [read_range(edit words)]
-  while eat_separator(edit words) { ranges.push(read_range(edit words)) }
-  words.need("are")
-  type_name = read_new_type_name(edit words)
-  words.need_end()
-  RoomsLine { ranges, type_name }
-}
-
-fn Hotel.add_rooms(edit self, rooms: RoomsLine, line: Line) {
-  claim if succeeds { @has_rooms(rooms, line.number) }
-  claim identical(@type_list, old @type_list)
-  claim every name, room_type in old @room_types { @room_types.get(name) == room_type }
-  claim every known: Declaration {
-    if (old @directory).has(known) { @directory.has(known) }
-  }
-
-  name = rooms.type_name
-  if @type_list is some(list) and not list.names.has(name) {
-    fail Mistake { message: "\"{name}\" isn't among the types on line {list.line_number}" }
-  }
-
-  next_type = @room_types.size
-  room_type = @room_types.get_or_insert(name, next_type)
-  if room_type == next_type {
-    @declared_types.push(DeclaredType { id: room_type, name, line })
-  }
-
-  for range in rooms.ranges {
-    @directory.add(Declaration {
-      rooms: range,
-      room_type,
-      line_number: line.number,
-    }) catch earlier {
-      fail Mistake { message: "a room here is already declared on line {earlier.line_number}" }
-    }
-  }
-}
-
-fn read_range(edit words: Words) -> Range {
-  first = read_word(edit words, "a room")
-  last = if words.eat("to") { read_word(edit words, "a room") } else { first }
-  Range.between(first, last) else fail Mistake { message: "can't count up from {first} to {last}" }
 }
 
 data NamedRule { name: Text, rule: Rule }

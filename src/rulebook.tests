@@ -91,7 +91,7 @@ test "rules for one job are gathered under its first spelling" {
   expect book.jobs.map(job => "{job.id} {job.name} {job.rules.size}")
     == ["0 Change sheets 2", "1 Dust 1"]
   expect book.find_job(" dust")?.id == 1
-  expect book.find_room("12a")?.room_type == suite
+  expect book.hotel.find_room("12a")?.room_type == suite
 }
 
 test "a line that can't be understood is reported" {
@@ -271,7 +271,7 @@ test "two lines that are joined are reported, or else leave their rooms undeclar
       joined = if is_in_capitals { pasted.upper_ascii() } else { pasted }
       if first == rooms_line and second.starts_with("Air") {
         // A job's name may begin as a rooms line does, but then no stay can have that room.
-        expect parse(two_jobs + joined).find_room("401") is none
+        expect parse(two_jobs + joined).hotel.find_room("401") is none
       } else {
         expect (joined, problems_in(two_jobs + joined).map(problem => problem.0)) == (joined, [5])
       }
@@ -282,7 +282,7 @@ test "two lines that are joined are reported, or else leave their rooms undeclar
 test "a type's name can have a rule's words, if it doesn't end as a rule does" {
   name = each("weekly rentals", "long weekly lets", "late checkout", "day rooms", "rooms in town")
   book = parse("{hotel}rooms #401 to #402 are {name}\nJob: daily in {name}")
-  expect book.find_room("#402") is some(room)
+  expect book.hotel.find_room("#402") is some(room)
     and book.jobs[0].rules[0].scope == :only([room.room_type])
 }
 

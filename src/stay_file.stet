@@ -250,7 +250,7 @@ fn read_day(edit words: Words) -> Day {
 }
 
 fn read_room(edit words: Words, book: Rulebook) -> Room {
-  words.read("a room that the rules file declares", word => book.find_room(word))
+  words.read("a room that the rules file declares", word => book.hotel.find_room(word))
 }
 
 // Returns the name that ends a line, which has to be all that's left of it.

@@ -34,10 +34,12 @@ fn unnamed_types(book: Rulebook) -> List<Warning> {
   }
 
   hint = `a "types are" line would check the names`
-  book.unchecked_types().filter(declared => not named.has(declared.id)).map(declared => Warning {
-    line: declared.line,
-    message: "no rule names the type \"{declared.name}\"; {hint}",
-  })
+  book.hotel.unchecked_types()
+    .filter(declared => not named.has(declared.id))
+    .map(declared => Warning {
+      line: declared.line,
+      message: "no rule names the type \"{declared.name}\"; {hint}",
+    })
 }
 
 // A file with no stays may have been emptied by accident, so it mustn't look like a quiet day.
