@@ -126,7 +126,7 @@ fn run(options: Options) {
   claim if succeeds {
     any rulebook.parse(_) returned book {
       any stay_file.parse(_, _) returned guests {
-        by_day = day_list.gather(book.jobs, book.days_off, guests.stays, options.period())
+        by_day = day_list.gather(book.jobs.all, book.days_off, guests.stays, options.period())
         days = day_list.listed_days(by_day)
         any print_report(layout: layout) returned _ {
           io.printed() == report.printout(days, by_day, layout)
@@ -154,7 +154,7 @@ fn run(options: Options) {
   guests = load_stays(options, book)
   warn(options.stays, warnings.about_stays(guests, book, options.period()))
 
-  by_day = day_list.gather(book.jobs, book.days_off, guests.stays, options.period())
+  by_day = day_list.gather(book.jobs.all, book.days_off, guests.stays, options.period())
   layout = layout_for(options, book, guests.stays)
   print_report(day_list.listed_days(by_day), by_day, layout) catch e {
     fail Failure { exit_code: 3, message: "roomservice: the list is incomplete: {e}" }

@@ -1,12 +1,12 @@
 import time
 import ./days_off { Weekday }
 import ./helpers { Seam, Unseen, sprinkled, standard, suite }
-import ./jobs { Timing }
+import ./jobs { Interval, Repeat, Rule, Scope, Timing }
 import ./workload { Minutes }
 
 const hotel = "rooms 101 to 110 are standard rooms\nRooms 301, 302, and 12A are Suites.\n"
 
-fn rule_for(text: Str) -> Rule { parse("{hotel}Job: {text}").jobs[0].rules[0] }
+fn rule_for(text: Str) -> Rule { parse("{hotel}Job: {text}").jobs.all[0].rules[0] }
 
 fn repeating(nights: Interval) -> Timing { :repeating(Repeat { nights }) }
 
@@ -88,9 +88,9 @@ test "a repeating rule can skip the day of checkout" {
 
 test "rules for one job are gathered under its first spelling" {
   book = parse("Change  sheets: weekly\nDust: daily\nCHANGE SHEETS: daily in suites\n{hotel}")
-  expect book.jobs.map(job => "{job.id} {job.name} {job.rules.size}")
+  expect book.jobs.all.map(job => "{job.id} {job.name} {job.rules.size}")
     == ["0 Change sheets 2", "1 Dust 1"]
-  expect book.find_job(" dust")?.id == 1
+  expect book.jobs.find(" dust")?.id == 1
   expect book.hotel.find_room("12a")?.room_type == suite
 }
 
@@ -162,7 +162,7 @@ test "a job's name can't begin as a list of types or of days off does" {
 
 test "a job's name can have those words later, or begin with words like them" {
   name = each("Post which days off are next", "Days off area", "Types aren't mixed", "Days off")
-  expect parse("{hotel}{name}: daily").jobs[0].name == name
+  expect parse("{hotel}{name}: daily").jobs.all[0].name == name
 }
 
 test "every bad line is reported, in order" {
@@ -283,7 +283,7 @@ test "a type's name can have a rule's words, if it doesn't end as a rule does" {
   name = each("weekly rentals", "long weekly lets", "late checkout", "day rooms", "rooms in town")
   book = parse("{hotel}rooms #401 to #402 are {name}\nJob: daily in {name}")
   expect book.hotel.find_room("#402") is some(room)
-    and book.jobs[0].rules[0].scope == :only([room.room_type])
+    and book.jobs.all[0].rules[0].scope == :only([room.room_type])
 }
 
 expect problems_in("Dust: daily in suites") == [(1, `no rooms are declared as "suites"`)]
@@ -310,7 +310,7 @@ test dusting_times {
 
 test "a time can be above its job and its type, and changes no job's order or spelling" {
   book = parse("MOP: takes 5 minutes in suites\n{two_jobs}")
-  expect book.jobs == parse(two_jobs).jobs and book.workload.minutes(1, suite) == 5
+  expect book.jobs.all == parse(two_jobs).jobs.all and book.workload.minutes(1, suite) == 5
 }
 
 test "a time that can't be understood is reported" {
@@ -355,7 +355,7 @@ test "the rest of the line names the job that's included, however it's punctuate
   ending = each("", ".")
   book = parse("DUST: Includes  {name.upper_ascii()}{ending}\n{two_jobs}{name}: daily")
   expect book.workload.included_by([0]).keys() == [2]
-  expect book.jobs.map(job => "{job.name}") == ["Dust", "Mop", "{name}"]
+  expect book.jobs.all.map(job => "{job.name}") == ["Dust", "Mop", "{name}"]
 }
 
 test "an includes line that can't be followed is reported" {

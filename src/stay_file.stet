@@ -3,6 +3,7 @@ import time
 import ./jobs { JobId }
 import ./rooms { Room }
 import ./rulebook { Rulebook }
+import ./rules_file/rule_lines { every_job }
 import ./source { Line, Mistake, Problem, Problems, Words, is_reported }
 import ./stays { Day, Leg, Refusal, Stay }
 
@@ -221,8 +222,8 @@ fn Reader.read_decline(
   day = read_day(edit words)
   name = read_name(words, after_colon, "a job")
   stay = @stays.size - 1
-  if source.name_key(name) == rulebook.every_job {
-    for job in book.jobs {
+  if source.name_key(name) == every_job {
+    for job in book.jobs.all {
       if job.repeats() { decline(edit @stays[stay], job.id, day) }
     }
   } else {
@@ -237,7 +238,7 @@ fn decline(edit stay: Stay, job: JobId, day: Day) {
 }
 
 fn find_repeating_job(name: Str, book: Rulebook) -> JobId {
-  job = book.find_job(name) else fail Mistake { message: "no rule has a job called \"{name}\"" }
+  job = book.jobs.find(name) else fail Mistake { message: "no rule has a job called \"{name}\"" }
   if not job.repeats() {
     fail Mistake { message: "\"{job.name}\" is only done at checkout, so it can't be declined" }
   }

@@ -27,7 +27,7 @@ pub fn about_stays(file: StayFile, book: Rulebook, period: Period) -> List<Warni
 // line.
 fn unnamed_types(book: Rulebook) -> List<Warning> {
   var named = Set.of(book.workload.named_types())
-  for job in book.jobs {
+  for job in book.jobs.all {
     for rule in job.rules {
       if rule.scope is :only(types) | :except(types) { named.extend(types) }
     }
@@ -55,7 +55,7 @@ fn idle_declines(file: StayFile, book: Rulebook, period: Period) -> List<Warning
   var found = List<Warning>()
   for (stay_at, job_id), declines in listed.group_by(decline => (decline.stay, decline.job)) {
     stay = file.stays[stay_at]
-    job = book.jobs[job_id]
+    job = book.jobs.all[job_id]
     statuses = work.statuses_until(stay, job, book.days_off, period.last_day_of(stay))
     for decline in declines {
       if not statuses[decline.day - stay.arrival()].is_due() {
