@@ -31,6 +31,8 @@ pub spec fn is_in_force(line: Line, table: JobTable, room_types: RoomTypes) -> B
 }
 
 spec fn JobTable.has_rule(self, named: NamedRule) -> Bool {
+  opaque  // This keeps the proof of read_all quick.
+
   @ids.get(source.name_key(named.name)) is some(id)
     and @all.get(id) is some(job)
     and job.rules.has(named.rule)
