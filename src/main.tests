@@ -23,10 +23,28 @@ fn with_files(rules: Str, stays: Str, scene: fn()) {
   scenarios.run(main, autostart: false, files: [("rules", rules), ("stays", stays)], scene)
 }
 
-// `list` leaves out the last newline.
-fn expect_list(rules: Str, stays: Str, list: Str) {
+const no_options = ""
+
+// Expects a run that succeeds with no warning. `output` leaves out the last newline.
+fn expect_output(rules: Str, stays: Str, options: Str, output: Str) {
   with_files(rules, stays, () => {
-    expect run_command("rules stays") == CommandResult { stdout: "{list}\n" }
+    expect run_command("rules stays {options}") == CommandResult { stdout: "{output}\n" }
+  })
+}
+
+// Expects a run that finds a mistake in a file. `message` leaves out the last newline.
+fn expect_refusal(rules: Str, stays: Str, message: Str) {
+  with_files(rules, stays, () => {
+    expect run_command("rules stays") == CommandResult { exit_code: 1, stderr: "{message}\n" }
+  })
+}
+
+// Returns each mistake's or warning's file and line, without its message, as in
+// "rules, line 4: room 303 are suite".
+fn reported_lines(stderr: Str) -> List<Text> {
+  stderr.lines().chunks(2).map(report => {
+    quoted = report.get(1)?.strip_prefix("    ") else panic("a report quotes its line")
+    "{report[0].cut(':').0}: {quoted}"
   })
 }
 
@@ -42,7 +60,7 @@ test "a decline shifts the work, a move takes it along and a new guest starts af
       moved 2027-01-07 to 301
     stay 2027-01-07 to 2027-01-11 in 101: Bo
     """
-  expect_list(usual_rules, stays, """
+  expect_output(usual_rules, stays, no_options, """
     Monday 2027-01-04
       101  [-] Change the sheets  Ada: night 3, declined
 
@@ -84,7 +102,7 @@ test "a job that's due for several reasons is listed once, and a decline doesn't
       moved 2028-02-29 to 10
       declined 2028-03-01: everything
     """
-  expect_list(rules, stays, """
+  expect_output(rules, stays, no_options, """
     Tuesday 2028-02-29
       9   [ ] Sheets  Bo: moved to 10
       10  [ ] Sheets  Ada: night 1; Ada: checkout; Bo: night 1
@@ -170,7 +188,7 @@ test "names that look the same are one job, one type or one room" with scenarios
     \u{feff}Towels: daily in suites
     """
   stays = "stay 2027-01-01 to 2027-01-03 in 302: Ada\ndeclined 2027-01-03: Towels"
-  expect_list(rules, stays, """
+  expect_output(rules, stays, no_options, """
     Saturday 2027-01-02
       302  [ ] Towels  Ada: night 1
 
@@ -213,7 +231,7 @@ test "characters that can't be seen change nothing, wherever they are in either 
 test "a line that follows a word processor's line break isn't lost" with scenarios {
   rules = "types are small\nrooms 1 to 2 are small\n# Linen\u{2028}Sheets: daily"
   stays = "stay 2027-01-01 to 2027-01-02 in 1: Ada\u{2028}stay 2027-01-01 to 2027-01-02 in 2: Bo"
-  expect_list(rules, stays, """
+  expect_output(rules, stays, no_options, """
     Saturday 2027-01-02
       1  [ ] Sheets  Ada: night 1
       2  [ ] Sheets  Bo: night 1
@@ -222,11 +240,8 @@ test "a line that follows a word processor's line break isn't lost" with scenari
 
 const ada_in_303 = "stay 2027-01-04 to 2027-01-07 in 303: Ada\n"
 
-fn expect_refusal(rules: Str, stays: Str, message: Str) {
-  with_files(rules, stays, () => {
-    expect run_command("rules stays") == CommandResult { exit_code: 1, stderr: "{message}\n" }
-  })
-}
+// No stay in these tests is this early, so it suits a test that's only about the rules file.
+const quiet_day = "--on 2000-01-01"
 
 test "a mistyped room type is refused if the file lists its types" with scenarios {
   rules = """
@@ -274,10 +289,36 @@ test "with no list of types, a type that no rule names gets a warning" with scen
 }
 
 test "a type that a time names gets no warning" with scenarios {
-  with_files("rooms 303 are suites\nDust: daily\nDust: takes 5 minutes in suites", "", () => {
-    expect run_command("rules stays")
-      == CommandResult { stdout: "No work is due.\n", stderr: no_stays }
+  rules = "rooms 303 are suites\nDust: daily\nDust: takes 5 minutes in suites"
+  expect_output(rules, ada_in_303, quiet_day, "No work is due.")
+}
+
+test "warnings about the rules come before that of an empty stay file, and a mistake stops both"
+    with scenarios {
+  unnamed_type = """
+    rules, line 1: warning: no rule names the type "suites"; a "types are" line would check the names
+        room 303 are suites
+
+    """
+  (rules, about_rules) = each(
+    ("", ""),
+    ("types are suites", ""),
+    ("Dust: daily", ""),
+    ("room 303 are suites", unnamed_type),
+  )
+  stderr = about_rules + no_stays
+  with_files(rules, "", () => {
+    expect run_command("rules stays") == CommandResult { stdout: "No work is due.\n", stderr }
   })
+
+  expect_refusal(
+    ": daily\n{rules}",
+    "",
+    """
+      rules, line 1: expected a job before the colon
+          : daily
+      """,
+  )
 }
 
 test "a listed type needs neither rooms nor a rule" with scenarios {
@@ -305,7 +346,7 @@ type Mentions = List<Mention> where it.size <= 6
 
 fn Mention.line(self, number: Int) -> Text {
   match self {
-    :types(kinds) => "types are {kinds.map(kind => "{kind.name}").join(" and ")}"
+    :types(kinds) => "types are {kinds.map(kind => "{kind.name}").join(" and ")} and annexes"
     :room(kind) => "room {number} are {kind.name}"
     :rule_in(kind) => "Dust: daily in {kind.name}"
     :rule_except_in(kind) => "Mop: at checkout except in {kind.name}"
@@ -323,6 +364,7 @@ test "each type is checked against the list, or is named by a rule, or gets one 
   var rules = "", mistakes = List<Text>(), warned = List<Text>()
   for at, mention in mentions {
     rules.add("{mention.line(at)}\n")
+    report = "rules, line {at + 1}: {mention.line(at)}"
     is_mistake = match mention {
       :types(_) => list_at != at
       :room(kind) => not allowed.has(kind)
@@ -330,18 +372,17 @@ test "each type is checked against the list, or is named by a rule, or gets one 
         not (allowed.has(kind) and mentions.has(:room(kind)))
     }
 
-    if is_mistake { mistakes.push("rules, line {at + 1}") }
+    if is_mistake { mistakes.push(report) }
     if list_at is none and mention is :room(kind) and mentions.find(mention) == at {
       is_named = mentions.has(:rule_in(kind)) or mentions.has(:rule_except_in(kind))
-      if not is_named { warned.push("rules, line {at + 1}") }
+      if not is_named { warned.push(report) }
     }
   }
 
-  warned.push("stays")  // That file has no stays.
-  with_files(rules, "", () => {
-    outcome = run_command("rules stays")
-    headings = outcome.stderr.lines().filter(line => not line.starts_with(" "))
-    expect (outcome.exit_code, outcome.stdout, headings.map(line => "{line.cut(':').0}"))
+  // Ada's room has a type of its own, which every list has and a rule names.
+  with_files("{rules}room 303 are annexes\nAir: daily in annexes", ada_in_303, () => {
+    outcome = run_command("rules stays {quiet_day}")
+    expect (outcome.exit_code, outcome.stdout, reported_lines(outcome.stderr))
       == if mistakes.is_empty() { (0, "No work is due.\n", warned) } else { (1, "", mistakes) }
   })
 }
@@ -390,7 +431,7 @@ test "a curly apostrophe doesn't make a second job" with scenarios {
     stay 2027-01-04 to 2027-01-07 in 303: Ada O’Neil
       declined 2027-01-06: Wash guest’s robe
     """
-  expect_list(rules, stays, """
+  expect_output(rules, stays, no_options, """
     Tuesday 2027-01-05
       303  [ ] Wash guest's robe  Ada O’Neil: night 1
 
@@ -426,7 +467,7 @@ test "any apostrophe is the same in every name, and is printed as it was written
     """
   job = "Wash guest{a[5]}s robe"
   neil = "O{a[9]}Neil: night 1, declined; O{a[9]}Neil: checkout"
-  expect_list(rules, stays, """
+  expect_output(rules, stays, no_options, """
     Tuesday 2027-01-05
       3{a[11]}       [ ] {job}  Bo: moved to King{a[12]}s2
       King{a[8]}s2  [ ] {job}  {neil}; Bo: night 1; Bo: checkout
@@ -485,12 +526,6 @@ const busy_thursday = """
   stay 2027-01-07 to 2027-01-08 in 102: Cleo
   stay 2027-01-05 to 2027-01-07 in 301: Dev
   """
-
-fn expect_output(rules: Str, stays: Str, options: Str, output: Str) {
-  with_files(rules, stays, () => {
-    expect run_command("rules stays {options}") == CommandResult { stdout: "{output}\n" }
-  })
-}
 
 test "times and included jobs change no list" with scenarios {
   expect_output(
@@ -675,7 +710,7 @@ test "sheets need a time wherever a rule holds, even if nothing's due there" wit
         Full cleaning: at checkout
 
     """
-  with_files(rules, ada_in_101, () => {
+  with_files(rules, each(ada_in_101, ""), () => {
     expect run_command("rules stays --attendants Ana") == CommandResult { exit_code: 1, stderr }
     expect run_command("rules stays").exit_code == 0
   })
@@ -735,7 +770,7 @@ test "a job waits for the next working day, and repeats count from there" with s
     stay 2027-12-23 to 2027-12-31 in 101: Ada
     stay 2027-12-24 to 2027-12-28 in 102: Ben
     """
-  expect_list(rules, stays, """
+  expect_output(rules, stays, no_options, """
     Monday 2027-12-27
       101  [ ] Change the sheets  Ada: night 4
       102  [ ] Change the sheets  Ben: night 3
@@ -761,7 +796,7 @@ test "days off add up, and a job that missed several is listed once" with scenar
     days off are 2027-12-24, 2027-12-25 and sundays
     """
   stays = "stay 2027-12-21 to 2027-12-30 in 101: Ada"
-  expect_list(rules, stays, """
+  expect_output(rules, stays, no_options, """
     Wednesday 2027-12-22
       101  [ ] Replace towels  Ada: night 1
 
@@ -971,21 +1006,12 @@ test "just the bad lines of any rules file are reported, in order and with their
   rules = lines.map(((line, ending)) => "{line.text}{ending.text}").join("")
   var expected = List<Text>()
   for at, (line, _) in lines {
-    if line.is_bad { expected.append(["rules, line {at + 1}", "    {line.text}"]) }
+    if line.is_bad { expected.push("rules, line {at + 1}: {line.text}") }
   }
 
-  with_files("{rules}rooms 301 are suites\ntypes are suites", "", () => {
-    outcome = run_command("rules stays")
-    reported = outcome.stderr.lines().map(line => {
-      if line.starts_with(" ") { "{line}" } else { "{line.cut(':').0}" }
-    })
-
-    if expected.is_empty() {
-      expect outcome.stderr == no_stays
-    } else {
-      expect reported == expected
-    }
-
+  with_files("{rules}rooms 303 are suites\ntypes are suites", ada_in_303, () => {
+    outcome = run_command("rules stays {quiet_day}")
+    expect reported_lines(outcome.stderr) == expected
     expect (outcome.exit_code, outcome.stdout)
       == if expected.is_empty() { (0, "No work is due.\n") } else { (1, "") }
   })
@@ -1146,19 +1172,14 @@ test "just the rules that lack a time somewhere are reported, and only for sheet
 ) with scenarios {
   hotel = Hotel.after(policies, [])
   workload = hotel.allowed(given)
-  expected = hotel.untimed_lines(workload).map(number => "rules, line {number}")
-  with_files(hotel.rules_file() + workload.lines(), "", () => {
-    expect run_command("rules stays")
-      == CommandResult { stdout: "No work is due.\n", stderr: no_stays }
+  rules = hotel.rules_file() + workload.lines()
+  lines = rules.lines()
+  expected = hotel.untimed_lines(workload).map(at => "rules, line {at}: {lines[at - 1]}")
+  with_files(rules, hotel.stay_file([0, 1]), () => {
+    expect run_command("rules stays {quiet_day}") == CommandResult { stdout: "No work is due.\n" }
 
-    outcome = run_command("rules stays --attendants Ana")
-    headings = outcome.stderr.lines().filter(line => not line.starts_with(" "))
-    if expected.is_empty() {
-      expect outcome.stderr == no_stays
-    } else {
-      expect headings.map(line => "{line.cut(':').0}") == expected
-    }
-
+    outcome = run_command("rules stays {quiet_day} --attendants Ana")
+    expect reported_lines(outcome.stderr) == expected
     expect (outcome.exit_code, outcome.stdout)
       == if expected.is_empty() { (0, "No work is due.\n") } else { (1, "") }
   })
@@ -1360,7 +1381,7 @@ test "a decline on a lengthened stay's old checkout day brings back what that li
     Post which days off are next: at checkout
     """
   booked = "stay 2027-01-04 to 2027-01-07 in 101: Stay Well #2027-01"
-  expect_list(rules, booked, """
+  expect_output(rules, booked, no_options, """
     Thursday 2027-01-07
       101  [ ] Post which days off are next  Stay Well #2027-01: checkout
     """)
@@ -1369,7 +1390,7 @@ test "a decline on a lengthened stay's old checkout day brings back what that li
     stay 2027-01-04 to 2027-01-12 in 101: Stay Well #2027-01
       declined 2027-01-07: Change the sheets
     """
-  expect_list(rules, lengthened, """
+  expect_output(rules, lengthened, no_options, """
     Thursday 2027-01-07
       101  [-] Change the sheets  Stay Well #2027-01: night 3, declined
 
