@@ -397,7 +397,8 @@ test "a move that's left below a commented-out stay is refused" with scenarios {
     """)
 }
 
-test "other comments, and a stay that's commented out whole, change nothing" with scenarios {
+test "an ordinary comment, or a stay that's commented out whole, changes no other stay"
+    with scenarios {
   stays = """
     stay 2027-01-04 to 2027-01-07 in 303: Ada
     # stay out until noon, she says
@@ -545,7 +546,7 @@ test "times and included jobs change no list" with scenarios {
   )
 }
 
-test "a sheet has its rush rooms first, and each line's time" with scenarios {
+test "a sheet has its rush rooms first, and each row's time" with scenarios {
   expect_output(
     timed_rules(),
     busy_thursday,
@@ -740,7 +741,7 @@ test "an empty or repeated attendant is refused" with scenarios {
   })
 }
 
-test "a name is printed as it's given, but can't break its heading" with scenarios {
+test "an attendant's name is printed as it's given, but can't break its heading" with scenarios {
   options = "--on 2027-01-05 --attendants \"\u{a0}zoë  M ,B\no\""
   expect_output(timed_rules(), ada_in_101, options, """
     Tuesday 2027-01-05: zoë  M, 3 min
@@ -761,7 +762,8 @@ const three_rooms = """
 
   """
 
-test "a job waits for the next working day, and repeats count from there" with scenarios {
+test "a job that falls on a day off waits for a working day, and repeats count from there"
+    with scenarios {
   rules = three_rooms + """
     Full cleaning: at checkout
     days off are Sundays
@@ -819,7 +821,7 @@ test "days off add up, and a job that missed several is listed once" with scenar
     """)
 }
 
-test "a declined job waits too, and declining on a day off changes nothing" with scenarios {
+test "a declined job waits over a day off, and declining on one changes nothing" with scenarios {
   rules = three_rooms + """
     days off are Sundays
     """
@@ -860,7 +862,7 @@ test "a declined job waits too, and declining on a day off changes nothing" with
   })
 }
 
-test "a day off has no list" with scenarios {
+test "a day off when no room is left has no list" with scenarios {
   rules = three_rooms + """
     Replace towels: daily
     Full cleaning: at checkout
@@ -1068,7 +1070,8 @@ test "the lists match a hotel that's run a day at a time" (
 }
 
 // Generated steps seldom decline a job that's due and then move to a room with other rules.
-test "they match for every timing of a decline and a move between types of room" with scenarios {
+test "the lists match the model's for every timing of a decline and a move between types"
+    with scenarios {
   elsewhere: Where = if each(true, false) { :except([:suites]) } else { :only([:suites]) }
   policies = [
     Policy { chore: :towels, when: :repeating(each(1, 2), false), rooms: :only([:suites]) },
@@ -1160,8 +1163,11 @@ fn busy_hotel(seed: u64, closures: [Closure] = []) -> Hotel {
   Hotel.after(policies, steps, closures)
 }
 
-test "they match in a busy hotel" (workload: Workload, attendants: FewAttendants, seed: u64)
-    with scenarios {
+test "a busy hotel has the model's lists and sheets" (
+  workload: Workload,
+  attendants: FewAttendants,
+  seed: u64,
+) with scenarios {
   hotel = busy_hotel(seed)
   expect_same_sheets(hotel, hotel.shuffled_guests(seed), workload, attendants)
 }
@@ -1206,7 +1212,8 @@ test "with days off, a busy hotel has the model's lists and sheets" (
 }
 
 // Generated steps seldom hold a job over a day off and then move to a room with other rules.
-test "the lists match for every timing of a day off around a decline and a move" with scenarios {
+test "the lists match the model's for every timing of a day off around a decline and a move"
+    with scenarios {
   elsewhere: Where = if each(true, false) { :except([:suites]) } else { :only([:suites]) }
   policies = [
     Policy { chore: :towels, when: :repeating(each(1, 2), false), rooms: :only([:suites]) },
@@ -1374,33 +1381,44 @@ test "an option that's given twice is refused, even with the same value" with sc
   })
 }
 
+// This is README.md's advice on lengthening a stay.
 test "a decline on a lengthened stay's old checkout day brings back what that list left out"
     with scenarios {
   rules = two_types + """
     Change the sheets: every third night except at checkout
-    Post which days off are next: at checkout
+    Full cleaning: at checkout
     """
-  booked = "stay 2027-01-04 to 2027-01-07 in 101: Stay Well #2027-01"
+  booked = "stay 2027-01-04 to 2027-01-07 in 101: Ada"
   expect_output(rules, booked, no_options, """
     Thursday 2027-01-07
-      101  [ ] Post which days off are next  Stay Well #2027-01: checkout
+      101  [ ] Full cleaning  Ada: checkout
     """)
 
   lengthened = """
-    stay 2027-01-04 to 2027-01-12 in 101: Stay Well #2027-01
+    stay 2027-01-04 to 2027-01-12 in 101: Ada
       declined 2027-01-07: Change the sheets
     """
   expect_output(rules, lengthened, no_options, """
     Thursday 2027-01-07
-      101  [-] Change the sheets  Stay Well #2027-01: night 3, declined
+      101  [-] Change the sheets  Ada: night 3, declined
 
     Friday 2027-01-08
-      101  [ ] Change the sheets  Stay Well #2027-01: night 4, put off from yesterday
+      101  [ ] Change the sheets  Ada: night 4, put off from yesterday
 
     Monday 2027-01-11
-      101  [ ] Change the sheets  Stay Well #2027-01: night 7
+      101  [ ] Change the sheets  Ada: night 7
 
     Tuesday 2027-01-12
+      101  [ ] Full cleaning  Ada: checkout
+    """)
+}
+
+// The checks for joined lines look for a whole date, and for "days off are" at a name's start.
+test "names that only resemble joined lines are accepted, and printed in full" with scenarios {
+  rules = "{two_types}Post which days off are next: at checkout"
+  stays = "stay 2027-01-04 to 2027-01-07 in 101: Stay Well #2027-01"
+  expect_output(rules, stays, no_options, """
+    Thursday 2027-01-07
       101  [ ] Post which days off are next  Stay Well #2027-01: checkout
     """)
 }
