@@ -2,38 +2,33 @@
 import random
 import sim
 import server/scenarios { CommandResult, run_command, start_command, write_file }
+import ./command_tests/samples {
+  Ending, ada_in_101, ada_in_303, checkouts_only, four_checkouts, quiet_day, three_rooms,
+  three_suites, timed_rules, two_types, usual_rules,
+}
 import ./helpers { Unseen, sprinkled }
 import ./model_hotel {
-  Chore, Closure, Closures, Workload, Hotel, Kind, Kinds, Place, Policy, Step, Estimate, Where,
+  Chore, Closure, Closures, Estimate, Hotel, Kind, Kinds, Place, Policy, Step, Where, Workload,
   date,
 }
 
-const usual_rules = """
-  types are standard rooms and suites
-  rooms 9 to 110 are standard rooms
-  rooms 301, 302 are suites
-  Change the sheets: every third night
-  Replace towels: daily in suites
-  Full cleaning: at checkout
-  """
-
 const no_stays = "stays: warning: this file has no stays\n"
 
-fn with_files(rules: Str, stays: Str, scene: fn()) {
+pub fn with_files(rules: Str, stays: Str, scene: fn()) {
   scenarios.run(main, autostart: false, files: [("rules", rules), ("stays", stays)], scene)
 }
 
-const no_options = ""
+pub const no_options = ""
 
 // Expects a run that succeeds with no warning. `output` leaves out the last newline.
-fn expect_output(rules: Str, stays: Str, options: Str, output: Str) {
+pub fn expect_output(rules: Str, stays: Str, options: Str, output: Str) {
   with_files(rules, stays, () => {
     expect run_command("rules stays {options}") == CommandResult { stdout: "{output}\n" }
   })
 }
 
 // Expects a run that finds a mistake in a file. `message` leaves out the last newline.
-fn expect_refusal(rules: Str, stays: Str, message: Str) {
+pub fn expect_refusal(rules: Str, stays: Str, message: Str) {
   with_files(rules, stays, () => {
     expect run_command("rules stays") == CommandResult { exit_code: 1, stderr: "{message}\n" }
   })
@@ -41,14 +36,14 @@ fn expect_refusal(rules: Str, stays: Str, message: Str) {
 
 // Returns each mistake's or warning's file and line, without its message, as in
 // "rules, line 4: room 303 are suite".
-fn reported_lines(stderr: Str) -> List<Text> {
+pub fn reported_lines(stderr: Str) -> List<Text> {
   stderr.lines().chunks(2).map(report => {
     quoted = report.get(1)?.strip_prefix("    ") else panic("a report quotes its line")
     "{report[0].cut(':').0}: {quoted}"
   })
 }
 
-fn unpadded_lines(text: Str) -> List<Text> {
+pub fn unpadded_lines(text: Str) -> List<Text> {
   text.lines().map(line => line.words().list().join(" "))
 }
 
@@ -238,11 +233,6 @@ test "a line that follows a word processor's line break isn't lost" with scenari
     """)
 }
 
-const ada_in_303 = "stay 2027-01-04 to 2027-01-07 in 303: Ada\n"
-
-// No stay in these tests is this early, so it suits a test that's only about the rules file.
-const quiet_day = "--on 2000-01-01"
-
 test "a mistyped room type is refused if the file lists its types" with scenarios {
   rules = """
     types are standard rooms, suites
@@ -387,8 +377,6 @@ test "each type is checked against the list, or is named by a rule, or gets one 
   })
 }
 
-const three_suites = "types are suites\nrooms 301 to 303 are suites\n"
-
 test "a move that's left below a commented-out stay is refused" with scenarios {
   stays = "{ada_in_303}# stay 2027-01-04 to 2027-01-07 in 301: Bob\n  moved 2027-01-06 to 302"
   expect_refusal("{three_suites}Replace towels: daily", stays, """
@@ -483,15 +471,6 @@ test "any apostrophe is the same in every name, and is printed as it was written
   })
 }
 
-const two_types = """
-  types are standard and suites
-  rooms 101 to 110 are standard
-  rooms 301, 302 are suites
-
-  """
-
-const ada_in_101 = "stay 2027-01-04 to 2027-01-06 in 101: Ada"
-
 test "the line that makes a job include itself is refused" with scenarios {
   rules = two_types + """
     Change the sheets: every third night
@@ -507,19 +486,6 @@ test "the line that makes a job include itself is refused" with scenarios {
     """)
 }
 
-fn timed_rules() -> Text {
-  two_types + """
-    Full cleaning: takes 45 minutes in suites
-    Change the sheets: every third night
-    Replace towels: daily
-    Full cleaning: at checkout
-    Change the sheets: takes 8 minutes
-    Replace towels: takes 3 minutes
-    full cleaning: takes 30 minutes
-    Full cleaning: includes change the sheets
-    """
-}
-
 const busy_thursday = """
   stay 2027-01-04 to 2027-01-09 in 101: Ada
     declined 2027-01-07: Replace towels
@@ -530,7 +496,7 @@ const busy_thursday = """
 
 test "times and included jobs change no list" with scenarios {
   expect_output(
-    timed_rules(),
+    timed_rules,
     busy_thursday,
     "--on 2027-01-07",
     """
@@ -548,7 +514,7 @@ test "times and included jobs change no list" with scenarios {
 
 test "a sheet has its rush rooms first, and each row's time" with scenarios {
   expect_output(
-    timed_rules(),
+    timed_rules,
     busy_thursday,
     `--on 2027-01-07 --attendants "Ana, Bo"`,
     """
@@ -577,7 +543,7 @@ test "a move can make a rush, and a guest who stays no nights doesn't" with scen
     stay 2027-01-07 to 2027-01-09 in 104: Eve
     """
   expect_output(
-    timed_rules(),
+    timed_rules,
     stays,
     "--on 2027-01-07 --attendants Ana",
     """
@@ -735,7 +701,7 @@ test "an empty or repeated attendant is refused" with scenarios {
     ("Ana, and, Bo", "has an empty name"),
     ("Ana, and and Bo", "has an empty name"),
   )
-  with_files(timed_rules(), ada_in_101, () => {
+  with_files(timed_rules, ada_in_101, () => {
     outcome = run_command("rules stays --attendants \"{names}\"")
     expect outcome.exit_code == 2 and outcome.stdout == "" and outcome.stderr.contains(message)
   })
@@ -743,7 +709,7 @@ test "an empty or repeated attendant is refused" with scenarios {
 
 test "an attendant's name is printed as it's given, but can't break its heading" with scenarios {
   options = "--on 2027-01-05 --attendants \"\u{a0}zoë  M ,B\no\""
-  expect_output(timed_rules(), ada_in_101, options, """
+  expect_output(timed_rules, ada_in_101, options, """
     Tuesday 2027-01-05: zoë  M, 3 min
       101  [ ] Replace towels  3 min  Ada: night 1
 
@@ -752,15 +718,8 @@ test "an attendant's name is printed as it's given, but can't break its heading"
 }
 
 test "with no work, there are no sheets" with scenarios {
-  expect_output(timed_rules(), ada_in_101, "--on 2027-01-04 --attendants Ana", "No work is due.")
+  expect_output(timed_rules, ada_in_101, "--on 2027-01-04 --attendants Ana", "No work is due.")
 }
-
-const three_rooms = """
-  types are standard
-  rooms 101 to 103 are standard
-  Change the sheets: every third night
-
-  """
 
 test "a job that falls on a day off waits for a working day, and repeats count from there"
     with scenarios {
@@ -905,7 +864,7 @@ test "a day off has no sheets, and the work that waited follows a move" with sce
 }
 
 test "a room that's left on a day off still gets its checkout jobs, and no others" with scenarios {
-  rules = timed_rules() + "\ndays off are Sundays"
+  rules = timed_rules + "\ndays off are Sundays"
   stays = """
     stay 2027-12-23 to 2027-12-26 in 101: Ada
     stay 2027-12-26 to 2027-12-28 in 101: Ben
@@ -991,15 +950,6 @@ table Written | text: Str                 | is_bad: Bool {
   no_colon    | "Dust daily"              | true
   no_job      | ": daily"                 | true
   bad_range   | "rooms 9 to 1 are suites" | true
-}
-
-table Ending   | text: Str {
-  lf           | "\n"
-  cr_lf        | "\r\n"
-  cr           | "\r"
-  line         | "\u{2028}"
-  paragraph    | "\u{2029}"
-  vertical_tab | "\u{b}"
 }
 
 test "just the bad lines of any rules file are reported, in order and with their numbers" (
@@ -1231,14 +1181,6 @@ test "the lists match the model's for every timing of a day off around a decline
   expect_same_lists(Hotel.after(policies, steps, [:weekly(each(0..7))]), [0, 1])
 }
 
-const checkouts_only = """
-  types are standard
-  rooms 101 to 104 are standard
-  Full cleaning: at checkout
-  Full cleaning: takes 30 minutes
-
-  """
-
 test "a stay, a move or a decline that's joined onto a guest's name is refused" with scenarios {
   joined = "stay 2027-01-04 to 2027-01-07 in 101: Ada" + each(
     "stay 2027-01-04 to 2027-01-07 in 102: Bo",
@@ -1297,13 +1239,6 @@ test "a day without work gets a warning just if the file has no stays" (
     }
   })
 }
-
-const four_checkouts = """
-  stay 2027-01-04 to 2027-01-07 in 101: Ada
-  stay 2027-01-04 to 2027-01-07 in 102: Ben
-  stay 2027-01-04 to 2027-01-07 in 103: Eve
-  stay 2027-01-04 to 2027-01-07 in 104: Flo
-  """
 
 test "the word `and` parts attendants as a comma does" with scenarios {
   options = `--attendants "Sandy and Anand AND Bo & Di, and Cy"`
