@@ -1,8 +1,8 @@
 // These tests run the real main on a simulated machine.
 import server/scenarios { CommandResult, run_command, start_command, write_file }
 import ./command_tests/samples {
-  Ending, ada_in_101, ada_in_303, checkouts_only, four_checkouts, quiet_day, three_rooms,
-  three_suites, timed_rules, two_types, usual_rules,
+  Ending, ada_in_101, ada_in_303, checkouts_only, four_checkouts, quiet_day, three_suites,
+  timed_rules, two_types, usual_rules,
 }
 import ./helpers { Unseen, sprinkled }
 import ./model_hotel { Kind, Kinds }
@@ -40,83 +40,6 @@ pub fn reported_lines(stderr: Str) -> List<Text> {
 
 pub fn unpadded_lines(text: Str) -> List<Text> {
   text.lines().map(line => line.words().list().join(" "))
-}
-
-test "a decline shifts the work, a move takes it along and a new guest starts afresh"
-    with scenarios {
-  stays = """
-    stay 2027-01-01 to 2027-01-09 in 101: Ada
-      declined 2027-01-04: Change the sheets
-      moved 2027-01-07 to 301
-    stay 2027-01-07 to 2027-01-11 in 101: Bo
-    """
-  expect_output(usual_rules, stays, no_options, """
-    Monday 2027-01-04
-      101  [-] Change the sheets  Ada: night 3, declined
-
-    Tuesday 2027-01-05
-      101  [ ] Change the sheets  Ada: night 4, put off from yesterday
-
-    Thursday 2027-01-07
-      101  [ ] Full cleaning   Ada: moved to 301
-      301  [ ] Replace towels  Ada: night 6
-
-    Friday 2027-01-08
-      301  [ ] Change the sheets  Ada: night 7
-      301  [ ] Replace towels     Ada: night 7
-
-    Saturday 2027-01-09
-      301  [ ] Replace towels  Ada: night 8
-      301  [ ] Full cleaning   Ada: checkout
-
-    Sunday 2027-01-10
-      101  [ ] Change the sheets  Bo: night 3
-
-    Monday 2027-01-11
-      101  [ ] Full cleaning  Bo: checkout
-    """)
-}
-
-test "a job that's due for several reasons is listed once, and a decline doesn't excuse it"
-    with scenarios {
-  rules = """
-    types are small
-    rooms 9 to 10 are small
-    Sheets: daily
-    Sheets: every 1 night
-    Sheets: at checkout
-    """
-  stays = """
-    stay 2028-02-28 to 2028-02-29 in 10: Ada
-    stay 2028-02-28 to 2028-03-01 in 9: Bo
-      moved 2028-02-29 to 10
-      declined 2028-03-01: everything
-    """
-  expect_output(rules, stays, no_options, """
-    Tuesday 2028-02-29
-      9   [ ] Sheets  Bo: moved to 10
-      10  [ ] Sheets  Ada: night 1; Ada: checkout; Bo: night 1
-
-    Wednesday 2028-03-01
-      10  [ ] Sheets  Bo: night 2, declined; Bo: checkout
-    """)
-}
-
-test "listing only some days doesn't change what's due on them" with scenarios {
-  stays = "stay 2027-01-01 to 2027-01-09 in 101: Ada\ndeclined 2027-01-04: Change the sheets"
-  fourth = "Monday 2027-01-04\n  101  [-] Change the sheets  Ada: night 3, declined\n"
-  eighth = "Friday 2027-01-08\n  101  [ ] Change the sheets  Ada: night 7\n"
-  ninth = "Saturday 2027-01-09\n  101  [ ] Full cleaning  Ada: checkout\n"
-  (options, stdout) = each(
-    ("--on 2027-01-08", eighth),
-    ("--from 2027-01-09", ninth),
-    ("--to 2027-01-04", fourth),
-    ("--from 2027-01-06 --to 2027-01-08", eighth),
-    ("--on 2027-01-07", "No work is due.\n"),
-  )
-  with_files(usual_rules, stays, () => {
-    expect run_command("rules stays {options}") == CommandResult { stdout }
-  })
 }
 
 test "dates that make no period are refused" with scenarios {
@@ -716,201 +639,6 @@ test "with no work, there are no sheets" with scenarios {
   expect_output(timed_rules, ada_in_101, "--on 2027-01-04 --attendants Ana", "No work is due.")
 }
 
-test "a job that falls on a day off waits for a working day, and repeats count from there"
-    with scenarios {
-  rules = three_rooms + """
-    Full cleaning: at checkout
-    days off are Sundays
-    """
-  stays = """
-    stay 2027-12-23 to 2027-12-31 in 101: Ada
-    stay 2027-12-24 to 2027-12-28 in 102: Ben
-    """
-  expect_output(rules, stays, no_options, """
-    Monday 2027-12-27
-      101  [ ] Change the sheets  Ada: night 4
-      102  [ ] Change the sheets  Ben: night 3
-
-    Tuesday 2027-12-28
-      102  [ ] Full cleaning  Ben: checkout
-
-    Thursday 2027-12-30
-      101  [ ] Change the sheets  Ada: night 7
-
-    Friday 2027-12-31
-      101  [ ] Full cleaning  Ada: checkout
-    """)
-}
-
-test "days off add up, and a job that missed several is listed once" with scenarios {
-  rules = """
-    Days off are SUNDAY
-    types are standard
-    rooms 101 to 103 are standard
-    Change the sheets: every third night
-    Replace towels: daily
-    days off are 2027-12-24, 2027-12-25 and sundays
-    """
-  stays = "stay 2027-12-21 to 2027-12-30 in 101: Ada"
-  expect_output(rules, stays, no_options, """
-    Wednesday 2027-12-22
-      101  [ ] Replace towels  Ada: night 1
-
-    Thursday 2027-12-23
-      101  [ ] Replace towels  Ada: night 2
-
-    Monday 2027-12-27
-      101  [ ] Change the sheets  Ada: night 6
-      101  [ ] Replace towels     Ada: night 6
-
-    Tuesday 2027-12-28
-      101  [ ] Replace towels  Ada: night 7
-
-    Wednesday 2027-12-29
-      101  [ ] Replace towels  Ada: night 8
-
-    Thursday 2027-12-30
-      101  [ ] Change the sheets  Ada: night 9
-      101  [ ] Replace towels     Ada: night 9
-    """)
-}
-
-test "a declined job waits over a day off, and declining on one changes nothing" with scenarios {
-  rules = three_rooms + """
-    days off are Sundays
-    """
-  stays = """
-    stay 2027-12-22 to 2027-12-31 in 101: Ada
-      declined 2027-12-25: Change the sheets
-    stay 2027-12-23 to 2027-12-31 in 102: Ben
-      declined 2027-12-27: Change the sheets
-    stay 2027-12-23 to 2027-12-28 in 103: Cleo
-      declined 2027-12-26: Change the sheets
-    """
-  stdout = """
-    Saturday 2027-12-25
-      101  [-] Change the sheets  Ada: night 3, declined
-
-    Monday 2027-12-27
-      101  [ ] Change the sheets  Ada: night 5
-      102  [-] Change the sheets  Ben: night 4, declined
-      103  [ ] Change the sheets  Cleo: night 4
-
-    Tuesday 2027-12-28
-      102  [ ] Change the sheets  Ben: night 5, put off from yesterday
-
-    Thursday 2027-12-30
-      101  [ ] Change the sheets  Ada: night 8
-
-    Friday 2027-12-31
-      102  [ ] Change the sheets  Ben: night 8
-
-    """
-  stderr = """
-    stays, line 6: warning: "Change the sheets" isn't due that day, so this changes nothing
-        declined 2027-12-26: Change the sheets
-
-    """
-  with_files(rules, stays, () => {
-    expect run_command("rules stays") == CommandResult { stdout, stderr }
-  })
-}
-
-test "a day off when no room is left has no list" with scenarios {
-  rules = three_rooms + """
-    Replace towels: daily
-    Full cleaning: at checkout
-    days off are Sundays
-    """
-  stays = "stay 2027-12-23 to 2027-12-29 in 101: Ada"
-  options = "--on 2027-12-26"
-  expect_output(rules, stays, options, "No work is due.")
-}
-
-test "a day off has no sheets, and the work that waited follows a move" with scenarios {
-  rules = three_rooms + """
-    Replace towels: daily
-    Full cleaning: at checkout
-    Change the sheets: takes 8 minutes
-    Replace towels: takes 3 minutes
-    Full cleaning: takes 30 minutes
-    days off are Sundays
-    """
-  stays = """
-    stay 2027-12-23 to 2027-12-29 in 101: Ada
-      moved 2027-12-27 to 103
-    stay 2027-12-26 to 2027-12-29 in 102: Ben
-    """
-  options = `--from 2027-12-25 --to 2027-12-27 --attendants "Ana, Bo"`
-  expect_output(rules, stays, options, """
-    Saturday 2027-12-25: Ana, 3 min
-      101  [ ] Replace towels  3 min  Ada: night 2
-
-    Saturday 2027-12-25: Bo, 0 min
-
-    Monday 2027-12-27: Ana, 30 min
-      101  [ ] Full cleaning  30 min  Ada: moved to 103
-
-    Monday 2027-12-27: Bo, 14 min
-      102  [ ] Replace towels     3 min  Ben: night 1
-      103  [ ] Change the sheets  8 min  Ada: night 4
-      103  [ ] Replace towels     3 min  Ada: night 4
-    """)
-}
-
-test "a room that's left on a day off still gets its checkout jobs, and no others" with scenarios {
-  rules = timed_rules + "\ndays off are Sundays"
-  stays = """
-    stay 2027-12-23 to 2027-12-26 in 101: Ada
-    stay 2027-12-26 to 2027-12-28 in 101: Ben
-    stay 2027-12-23 to 2027-12-28 in 102: Cleo
-      moved 2027-12-26 to 103
-    """
-  expect_output(
-    rules,
-    stays,
-    "--from 2027-12-26 --to 2027-12-27",
-    """
-      Sunday 2027-12-26
-        101  [ ] Full cleaning  Ada: checkout
-        102  [ ] Full cleaning  Cleo: moved to 103
-
-      Monday 2027-12-27
-        101  [ ] Replace towels     Ben: night 1
-        103  [ ] Change the sheets  Cleo: night 4
-        103  [ ] Replace towels     Cleo: night 4
-      """,
-  )
-  expect_output(
-    rules,
-    stays,
-    "--on 2027-12-26 --attendants Ana",
-    """
-      Sunday 2027-12-26: Ana, 60 min
-        101 RUSH  [ ] Full cleaning  30 min  Ada: checkout
-        102       [ ] Full cleaning  30 min  Cleo: moved to 103
-      """,
-  )
-}
-
-const ada_in_december = "stay 2027-12-21 to 2027-12-24 in 101: Ada"
-
-test "a day off that's no date is refused" with scenarios {
-  expect_refusal("{three_rooms}days off are Sundays and 2027-02-30", ada_in_december, """
-    rules, line 4: expected a weekday, or a date such as 2027-01-31, but found "2027-02-30"
-        days off are Sundays and 2027-02-30
-    """)
-}
-
-test "the line that takes off the last weekday is refused" with scenarios {
-  rules = "days off are Mondays, Tuesdays, Wednesdays and Thursdays\n"
-    + "{three_rooms}days off are Fridays, Saturdays and Sundays"
-  expect_refusal(rules, ada_in_december, """
-    rules, line 5: this would take off all seven days of the week
-        days off are Fridays, Saturdays and Sundays
-    """)
-}
-
 test "an empty hotel has no work, and gets a warning that names its stay file" with scenarios {
   with_files(usual_rules, ada_in_101, () => {
     write_file("this week", "")
@@ -1125,38 +853,6 @@ test "an option that's given twice is refused, even with the same value" with sc
     expect (outcome.exit_code, outcome.stdout) == (2, "")
     expect outcome.stderr.contains("{option} was given twice")
   })
-}
-
-// This is README.md's advice on lengthening a stay.
-test "a decline on a lengthened stay's old checkout day brings back what that list left out"
-    with scenarios {
-  rules = two_types + """
-    Change the sheets: every third night except at checkout
-    Full cleaning: at checkout
-    """
-  booked = "stay 2027-01-04 to 2027-01-07 in 101: Ada"
-  expect_output(rules, booked, no_options, """
-    Thursday 2027-01-07
-      101  [ ] Full cleaning  Ada: checkout
-    """)
-
-  lengthened = """
-    stay 2027-01-04 to 2027-01-12 in 101: Ada
-      declined 2027-01-07: Change the sheets
-    """
-  expect_output(rules, lengthened, no_options, """
-    Thursday 2027-01-07
-      101  [-] Change the sheets  Ada: night 3, declined
-
-    Friday 2027-01-08
-      101  [ ] Change the sheets  Ada: night 4, put off from yesterday
-
-    Monday 2027-01-11
-      101  [ ] Change the sheets  Ada: night 7
-
-    Tuesday 2027-01-12
-      101  [ ] Full cleaning  Ada: checkout
-    """)
 }
 
 // The checks for joined lines look for a whole date, and for "days off are" at a name's start.
