@@ -1,7 +1,7 @@
 // What days off do to the lists and the sheets, and which "days off" lines are refused.
 import server/scenarios { CommandResult, run_command }
 import ../main { expect_output, expect_refusal, no_options, with_files }
-import ./samples { three_rooms, timed_rules }
+import ./samples { three_rooms, timed_rules, two_types }
 
 const ada_in_december = "stay 2027-12-21 to 2027-12-24 in 101: Ada"
 
@@ -180,6 +180,50 @@ test "a room that's left on a day off still gets its checkout jobs, and no other
         102       [ ] Full cleaning  30 min  Cleo: moved to 103
       """,
   )
+}
+
+test "a day off's sheet has just the rooms that are left, with a rush first" with scenarios {
+  rules = two_types + """
+    Replace towels: daily
+    Full cleaning: at checkout
+    Replace towels: takes 3 minutes
+    Full cleaning: takes 30 minutes
+    days off are Sundays
+    """
+  stays = """
+    stay 2027-01-07 to 2027-01-10 in 102: Ada
+    stay 2027-01-10 to 2027-01-12 in 102: Ben
+    stay 2027-01-07 to 2027-01-12 in 101: Cleo
+      moved 2027-01-10 to 103
+    """
+  options = "--on 2027-01-10 --attendants Ana"
+  expect_output(rules, stays, options, """
+    Sunday 2027-01-10: Ana, 60 min
+      102 RUSH  [ ] Full cleaning  30 min  Ada: checkout
+      101       [ ] Full cleaning  30 min  Cleo: moved to 103
+    """)
+}
+
+test "a job that a day off held is still owed in a room that has it less often" with scenarios {
+  rules = two_types + """
+    Replace towels: weekly
+    Replace towels: daily in suites
+    days off are Sundays
+    """
+  stays = """
+    stay 2027-01-08 to 2027-01-19 in 301: Ada
+      moved 2027-01-11 to 101
+    """
+  expect_output(rules, stays, no_options, """
+    Saturday 2027-01-09
+      301  [ ] Replace towels  Ada: night 1
+
+    Monday 2027-01-11
+      101  [ ] Replace towels  Ada: night 3
+
+    Monday 2027-01-18
+      101  [ ] Replace towels  Ada: night 10
+    """)
 }
 
 test "a day off that's no date is refused" with scenarios {

@@ -111,3 +111,52 @@ test "a decline on a lengthened stay's old checkout day brings back what that li
       101  [ ] Full cleaning  Ada: checkout
     """)
 }
+
+test "rooms are listed by their letters and numbers, and as the stay file spells them"
+    with scenarios {
+  rules = """
+    types are standard
+    rooms 7 to 12, 12A, A1 to A20 and Garden are standard
+    Full cleaning: at checkout
+    """
+  stays = """
+    stay 2027-01-04 to 2027-01-05 in Garden: Ada
+    stay 2027-01-04 to 2027-01-05 in A10: Ben
+    stay 2027-01-04 to 2027-01-05 in 12a: Cleo
+    stay 2027-01-04 to 2027-01-05 in A2: Dev
+    stay 2027-01-04 to 2027-01-05 in 12: Eve
+    stay 2027-01-04 to 2027-01-05 in 007: Flo
+    """
+  expect_output(rules, stays, no_options, """
+    Tuesday 2027-01-05
+      007     [ ] Full cleaning  Flo: checkout
+      12      [ ] Full cleaning  Eve: checkout
+      12a     [ ] Full cleaning  Cleo: checkout
+      A2      [ ] Full cleaning  Dev: checkout
+      A10     [ ] Full cleaning  Ben: checkout
+      Garden  [ ] Full cleaning  Ada: checkout
+    """)
+}
+
+test "a job is due on the day of a move if the new room's interval has passed" with scenarios {
+  rules = two_types + """
+    Change the sheets: weekly except in suites
+    Change the sheets: every third night in suites
+    """
+  stays = """
+    stay 2027-01-04 to 2027-01-15 in 101: Ada
+      moved 2027-01-08 to 301
+    stay 2027-01-04 to 2027-01-12 in 102: Ben
+    """
+  expect_output(rules, stays, no_options, """
+    Friday 2027-01-08
+      301  [ ] Change the sheets  Ada: night 4
+
+    Monday 2027-01-11
+      102  [ ] Change the sheets  Ben: night 7
+      301  [ ] Change the sheets  Ada: night 7
+
+    Thursday 2027-01-14
+      301  [ ] Change the sheets  Ada: night 10
+    """)
+}

@@ -38,6 +38,28 @@ test "a rule for every first night is refused" with scenarios {
     """)
 }
 
+test "mistakes in different kinds of line are reported together, in order" with scenarios {
+  rules = "days off are weekends\n{two_types}" + """
+    room 105 are suites
+
+    # Linen
+    Replace towels: daily
+    Replace towels: takes 2 hours
+    Change the sheets: every thrid night
+    """
+  stays = "stay 2027-01-04 to 2027-01-08 in 101: Ada"
+  expect_refusal(rules, stays, """
+    rules, line 1: expected a weekday, or a date such as 2027-01-31, but found "weekends"
+        days off are weekends
+    rules, line 5: a room here is already declared on line 3
+        room 105 are suites
+    rules, line 9: expected "minutes", but found "hours"
+        Replace towels: takes 2 hours
+    rules, line 10: expected a number of nights, from 1 up, but found "thrid"
+        Change the sheets: every thrid night
+    """)
+}
+
 test "just the bad lines of any rules file are reported, in order and with their numbers" (
   lines: List<(Written, Ending)>,
 ) with scenarios {
@@ -64,6 +86,19 @@ test "a bad stay is reported with its line, and no list is printed" with scenari
       expect run_command("rules stays") == CommandResult { exit_code: 1, stderr }
     },
   )
+}
+
+test "a move into a room that's taken is refused" with scenarios {
+  rules = "{two_types}Full cleaning: at checkout"
+  stays = """
+    stay 2027-01-04 to 2027-01-08 in 101: Ada
+    stay 2027-01-04 to 2027-01-09 in 102: Ben
+      moved 2027-01-07 to 101
+    """
+  expect_refusal(rules, stays, """
+    stays, line 3: room 101 is taken on 2027-01-07, by line 1
+        moved 2027-01-07 to 101
+    """)
 }
 
 test "a move that's left below a commented-out stay is refused" with scenarios {

@@ -2,7 +2,7 @@
 import server/scenarios { run_command, write_file }
 import ../helpers { Unseen, sprinkled }
 import ../main { expect_output, no_options, unpadded_lines, with_files }
-import ./samples { three_suites, usual_rules }
+import ./samples { three_suites, two_types, usual_rules }
 
 table Apostrophe | text: Str {
   straight       | "'"
@@ -118,4 +118,25 @@ test "any apostrophe is the same in every name, and is printed as it was written
     write_file("more_stays", "{stays}\nstay 2027-01-04 to 2027-01-05 in 3{a[15]}: Cy")
     expect run_command("rules more_stays").stderr.contains("is taken on 2027-01-04, by line 3")
   })
+}
+
+test "files with a byte-order mark, CR LF and full stops give the usual sheets" with scenarios {
+  typed_rules = two_types + """
+    Restock tea, coffee and milk: nightly.
+    Full cleaning: at checkout.
+    Restock tea, coffee and milk: takes two minutes.
+    Full cleaning: takes 30 minutes.
+    Full cleaning: includes restock tea, coffee and milk.
+
+    """
+  rules = "\u{feff}" + typed_rules.replace("\n", "\r\n")
+  stays = "stay 2027-01-04 to 2027-01-05 in 101: Ada\r\n"
+    + "stay 2027-01-04 to 9999-12-31 in 102: Ben\r\n"
+  options = "--to 2027-01-05 --attendants Ana"
+  expect_output(rules, stays, options, """
+    Tuesday 2027-01-05: Ana, 32 min
+      101  [ ] Restock tea, coffee and milk  included  Ada: night 1
+      101  [ ] Full cleaning                 30 min    Ada: checkout
+      102  [ ] Restock tea, coffee and milk  2 min     Ben: night 1
+    """)
 }

@@ -56,6 +56,34 @@ test "a warning doesn't deny a checkout job that's on the list" with scenarios {
   })
 }
 
+test "declining a checkout job gets a warning only if it wasn't due as a repeat too"
+    with scenarios {
+  rules = two_types + """
+    Change the sheets: every other night
+    Change the sheets: at checkout
+    """
+  stays = """
+    stay 2027-01-04 to 2027-01-06 in 101: Ada
+      declined 2027-01-06: Change the sheets
+    stay 2027-01-05 to 2027-01-06 in 102: Ben
+      declined 2027-01-06: Change the sheets
+    """
+  stdout = """
+    Wednesday 2027-01-06
+      101  [ ] Change the sheets  Ada: night 2, declined; Ada: checkout
+      102  [ ] Change the sheets  Ben: checkout
+
+    """
+  stderr = """
+    stays, line 4: warning: "Change the sheets" is a checkout job that day, so this changes nothing
+        declined 2027-01-06: Change the sheets
+
+    """
+  with_files(rules, stays, () => {
+    expect run_command("rules stays") == CommandResult { stdout, stderr }
+  })
+}
+
 test "an empty hotel has no work, and gets a warning that names its stay file" with scenarios {
   with_files(usual_rules, ada_in_101, () => {
     write_file("this week", "")
