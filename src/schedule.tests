@@ -52,7 +52,7 @@ test "a job waits out the days off, and repeats count from when it's done" {
   expect chart("3333", off: [3]) == "...h"
 }
 
-test "a declined job waits too, and none can be declined on a day off" {
+test "a declined job waits over a day off, and none can be declined on one" {
   expect chart("333333333", [3], off: [4]) == "...dhx..x"
   expect chart("333333333", [4], off: [3]) == "...hdx..x"
   expect chart("33333333", [3], off: [3]) == "...hx..x"

@@ -29,7 +29,7 @@ test "the runs are those that trying every cut finds" (rooms: FewRooms, attendan
 }
 
 // Generated minutes seldom tie.
-test "so are those of any six rooms of up to three minutes" {
+test "any six rooms of up to three minutes get the runs that trying every cut finds" {
   for digits in 0..4.pow(6) {
     minutes = List.filled_by(6, at => Size(digits / 4.pow(at) % 4))
     for attendants in 1..=4 { expect_the_models_runs(minutes, attendants) }
