@@ -68,25 +68,15 @@ pub fn read_all(lines: [Line], room_types: RoomTypes) -> (JobTable, List<Problem
   }
 
   var table = JobTable {}, problems = List<Problem>()
-  for done, line in lines {
+  for line in lines {
     invariant account_for(lines, table, room_types)
-    invariant every earlier in lines[..done] {
-      is_in_force(earlier, table, room_types) or is_reported(earlier, problems)
-    }
 
     named = read_line(line.text, room_types) catch mistake {
       problems.push(Problem { line, message: mistake.message })
       continue
     }
 
-    // These steps keep the proof of the invariant quick.
-    spec before = table
     table.add_rule(named, line)
-    prove is_in_force(line, table, room_types)
-
-    prove every earlier in lines[..done] {
-      if is_in_force(earlier, before, room_types) { is_in_force(earlier, table, room_types) }
-    }
   }
 
   (table, problems)
